@@ -1,0 +1,3 @@
+# Fill the Crooked Tanks
+
+A maker of shading puzzles in which crooked tanks hold level water.

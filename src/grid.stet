@@ -1,0 +1,43 @@
+// A square grid that's divided into tanks. Rows count from the top, and columns from the left.
+
+pub const max_size = 30
+
+pub type Index = Int where 0 <= it < max_size
+
+pub data Square { row: Index, column: Index, tank: Size }
+
+pub type Grid {
+  pub readonly size: Size,
+  pub readonly tank_count: Size,
+  pub readonly squares: List<Square>,  // in reading order
+}
+
+// `tanks` gives each square's tank, in reading order.
+pub fn Grid.new(size: Size, tank_count: Size, tanks: [Size]) -> Grid {
+  require 1 <= size <= max_size and tanks.size == size * size
+  require tanks.all(tank => tank < tank_count)
+
+  squares = List.filled_by(tanks.size, at => {
+    Square { row: at / size, column: at % size, tank: tanks[at] }
+  })
+
+  Grid { size, tank_count, squares }
+}
+
+// Returns none for a place outside the grid.
+pub fn Grid.square_at(self, row: Int, column: Int) -> Square? {
+  if 0 <= row < @size and 0 <= column < @size { @squares[row * @size + column] } else { none }
+}
+
+pub fn Grid.squares_of(self, tank: Size) -> List<Square> {
+  @squares.filter(square => square.tank == tank)
+}
+
+// The grid's border counts as a wall, so `row` may be the grid's size.
+pub fn Grid.has_wall_above(self, row: Int, column: Int) -> Bool {
+  @square_at(row - 1, column)?.tank != @square_at(row, column)?.tank
+}
+
+pub fn Grid.has_wall_left_of(self, row: Int, column: Int) -> Bool {
+  @square_at(row, column - 1)?.tank != @square_at(row, column)?.tank
+}

@@ -1,0 +1,70 @@
+// Divides a grid into crooked tanks.
+import random { Rng }
+import ./grid { Grid, Square }
+
+// A grid under 5 squares wide has no hard puzzle.
+pub type Side = Int where 5 <= it <= grid.max_size
+
+const directions = [(-1, 0), (0, -1), (0, 1), (1, 0)]
+
+// Only the totals tell the levels apart, so the number of tanks grows with the number of lines and
+// not with the area.
+fn tank_count(size: Side) -> Size { 2 * size - 4 }
+
+pub fn divide(size: Side, edit rng: Rng) -> Grid {
+  loop {
+    divided = grow_tanks(size, edit rng)
+    if every tank in 0..divided.tank_count { is_crooked(divided.squares_of(tank)) } {
+      return divided
+    }
+  }
+}
+
+// Starts each tank on a random square, and lets them take turns to claim a free neighbor.
+fn grow_tanks(size: Side, edit rng: Rng) -> Grid {
+  count = tank_count(size)
+  starts = rng.sample(List.filled_by(size * size, at => at), count)
+  var owners = List<Size?>.filled(size * size, none)
+  var frontiers = List.filled_by(count, tank => List.filled(1, starts[tank]))
+  while owners.has(none) {
+    for tank in 0..count {
+      edit frontier = frontiers[tank]
+      frontier.retain(at => owners[at] is none)
+      at = rng.choice(frontier) else continue
+      owners[at] = tank
+      for (down, right) in directions {
+        row = at / size + down
+        column = at % size + right
+        if 0 <= row < size and 0 <= column < size { frontier.push_unique(row * size + column) }
+      }
+    }
+  }
+
+  Grid(size, count, owners.map(owner => owner else panic("every square was claimed")))
+}
+
+// A crooked tank is one piece, and isn't a rectangle. So it has at least three squares.
+fn is_crooked(squares: [Square]) -> Bool {
+  is_one_piece(squares)
+    and span(squares.map(square => square.row)) * span(squares.map(square => square.column))
+      > squares.size
+}
+
+fn span(indexes: [grid.Index]) -> Int {
+  if (indexes.min(), indexes.max()) is (some(low), some(high)) { high - low + 1 } else { 0 }
+}
+
+fn is_one_piece(squares: [Square]) -> Bool {
+  var reached = copy squares.first_items(1), visited = 0
+  while visited < reached.size {
+    from = reached[visited]
+    visited += 1
+    for square in squares {
+      if (square.row - from.row).abs() + (square.column - from.column).abs() == 1 {
+        reached.push_unique(square)
+      }
+    }
+  }
+
+  reached.size == squares.size
+}
