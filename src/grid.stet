@@ -6,6 +6,15 @@ pub type Index = Int where 0 <= it < max_size
 
 pub data Square { row: Index, column: Index, tank: Size }
 
+pub type Line = row(Index) | column(Index)
+
+pub fn Line.has(self, square: Square) -> Bool {
+  match self {
+    :row(index) => square.row == index
+    :column(index) => square.column == index
+  }
+}
+
 pub type Grid {
   pub readonly size: Size,
   pub readonly tank_count: Size,
@@ -31,6 +40,15 @@ pub fn Grid.square_at(self, row: Int, column: Int) -> Square? {
 
 pub fn Grid.squares_of(self, tank: Size) -> List<Square> {
   @squares.filter(square => square.tank == tank)
+}
+
+pub fn Grid.squares_in(self, line: Line) -> List<Square> {
+  @squares.filter(square => line.has(square))
+}
+
+pub fn Grid.lines(self) -> List<Line> {
+  List.filled_by(@size, index => Line.row(index))
+    + List.filled_by(@size, index => Line.column(index))
 }
 
 // The grid's border counts as a wall, so `row` may be the grid's size.
