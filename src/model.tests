@@ -67,5 +67,14 @@ fn rules_out(
     :count => before.dry.size == squares.size - clue.total
     :width => clue.line is :row(_) and is_broken
     :depth => clue.line is :column(_) and is_broken
+    :combination => clue.line is :row(_) and not can_finish(squares, after, clue.total)
   }
+}
+
+// Tries every way of marking the rest of a line.
+fn can_finish(squares: [Square], marks: Marks, total: Int) -> Bool {
+  open = squares.first_where(square => not marks.wet.has(square) and not marks.dry.has(square))
+    else return marks.wet.size == total
+
+  [true, false].any(is_wet => can_finish(squares, supposing(squares, marks, open, is_wet), total))
 }

@@ -43,3 +43,20 @@ test "widths are for rows, and depths are for columns" {
   expect marks(:column(0), "aaaab", 2, :width) == "no step"
   expect marks(:row(0), "aaaab", 2, :depth) == "no step"
 }
+
+test "combinations settle what no single width does" {
+  // Only 2 + 1 makes 3, and only 2 + 2 makes 4.
+  expect marks(:row(0), "aabbc", 3, :combination) == "????~"
+  expect marks(:row(0), "aabbccc", 4, :width) == "no step"
+  expect marks(:row(0), "aabbccc", 4, :combination) == "~~~~xxx"
+  expect marks(:row(0), "aabcd", 2, :combination) == "no step"
+}
+
+test "combinations aren't for columns, where a tank can be partly wet" {
+  expect marks(:column(0), "aabbc", 3, :combination) == "no step"
+}
+
+test "combinations work across the widest row" {
+  expect marks(:row(0), "a".repeat(14) + "b".repeat(14) + "cd", 16, :combination)
+    == "?".repeat(28) + "~~"
+}
