@@ -33,6 +33,12 @@ pub fn Grid.new(size: Size, tank_count: Size, tanks: [Size]) -> Grid {
   Grid { size, tank_count, squares }
 }
 
+pub fn Grid.move_square(edit self, square: Square, tank: Size) {
+  require tank < @tank_count
+
+  @squares[square.row * @size + square.column].tank = tank
+}
+
 // Returns none for a place outside the grid.
 pub fn Grid.square_at(self, row: Int, column: Int) -> Square? {
   if 0 <= row < @size and 0 <= column < @size { @squares[row * @size + column] } else { none }

@@ -78,3 +78,20 @@ fn can_finish(squares: [Square], marks: Marks, total: Int) -> Bool {
 
   [true, false].any(is_wet => can_finish(squares, supposing(squares, marks, open, is_wet), total))
 }
+
+// Counts the shadings that fit, by trying both marks on each square in turn.
+pub fn count_answers(tanks: Grid, clues: [Clue], marks: Marks = Marks {}) -> Int {
+  for clue in clues {
+    squares = line_squares(tanks, clue.line)
+    if squares.count(square => marks.wet.has(square)) > clue.total { return 0 }
+    if squares.count(square => not marks.dry.has(square)) < clue.total { return 0 }
+  }
+
+  open = tanks.squares.first_where(
+    square => not marks.wet.has(square) and not marks.dry.has(square)
+  ) else return 1
+
+  [true, false].sum(
+    is_wet => count_answers(tanks, clues, supposing(tanks.squares, marks, open, is_wet))
+  )
+}

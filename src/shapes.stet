@@ -43,6 +43,22 @@ fn grow_tanks(size: Side, edit rng: Rng) -> Grid {
   Grid(size, count, owners.map(owner => owner else panic("every square was claimed")))
 }
 
+// Moves a wall of `square` by one square, inward or outward. Returns none if the chosen side has no
+// wall between tanks, or if the move would spoil a tank.
+pub fn reshape(tanks: Grid, square: Square, edit rng: Rng) -> Grid? {
+  (down, right) = directions[rng.below(directions.size)]
+  neighbor = try tanks.square_at(square.row + down, square.column + right)
+  if neighbor.tank == square.tank { return none }
+  (moved, taker) = if rng.chance(0.5) { (square, neighbor.tank) } else { (neighbor, square.tank) }
+  var reshaped = tanks
+  reshaped.move_square(moved, taker)
+  if is_crooked(reshaped.squares_of(moved.tank)) and is_crooked(reshaped.squares_of(taker)) {
+    return reshaped
+  }
+
+  none
+}
+
 // A crooked tank is one piece, and isn't a rectangle. So it has at least three squares.
 fn is_crooked(squares: [Square]) -> Bool {
   is_one_piece(squares)

@@ -16,3 +16,16 @@ test "a grid of any size is divided into crooked tanks" (size: Side, seed: Int) 
   expect divided.size == size and divided.squares.size == size * size
   for tank in 0..divided.tank_count { expect is_crooked(divided.squares_of(tank)) }
 }
+
+test "reshaping moves one square, and leaves every tank crooked" (size: Side, seed: Int) {
+  var rng = random.new(seed)
+  var tanks = divide(size, edit rng)
+  for square in rng.sample(tanks.squares, 25) {
+    current = tanks.square_at(square.row, square.column) else panic("it's in the grid")
+    reshaped = reshape(tanks, current, edit rng) else continue
+    expect reshaped.squares.count(after => tanks.square_at(after.row, after.column) != after) == 1
+    tanks = reshaped
+  }
+
+  for tank in 0..tanks.tank_count { expect is_crooked(tanks.squares_of(tank)) }
+}

@@ -1,0 +1,84 @@
+// Searches for a puzzle of a given size and grade. The search only proposes: Puzzle.of decides.
+import random { Rng }
+import ./grid { Grid, Square }
+import ./puzzle { Grade, Puzzle }
+import ./shapes { Side }
+import ./solver
+import ./water { Filling, Level }
+
+// A filling, and how far it is from being a good puzzle with every total shown.
+data Draft { filling: Filling, open: List<Square>, faults: Int }
+
+pub fn make(size: Side, grade: Grade, seed: Int) -> Puzzle {
+  var rng = random.new(seed)
+  loop {
+    filling = search(size, grade, edit rng) else continue
+    found = Puzzle.of(filling, filling.grid.lines()) else continue
+    if found.grade == grade { return found }
+  }
+}
+
+// Keeps each random change that does no harm, until no faults are left. Returns none at a dead end.
+fn search(size: Side, grade: Grade, edit rng: Rng) -> Filling? {
+  tanks = shapes.divide(size, edit rng)
+  levels = List.filled_by(tanks.tank_count, tank => random_level(tanks, tank, edit rng))
+  var draft = assess(Filling(tanks, levels), grade), patience = 100 * size
+  while draft.faults > 0 {
+    if patience == 0 { return none }
+    changed = assess(change(draft, edit rng) else continue, grade)
+    patience = if changed.faults < draft.faults { 100 * size } else { patience - 1 }
+    if changed.faults <= draft.faults { draft = changed }
+  }
+
+  draft.filling
+}
+
+// Anything from full to empty.
+fn random_level(tanks: Grid, tank: Size, edit rng: Rng) -> Level {
+  [top, .., bottom] = tanks.squares_of(tank) else panic("a crooked tank has three squares or more")
+  rng.between(top.row, bottom.row + 1)
+}
+
+// Refills or reshapes one tank, most often where the solver was stuck.
+fn change(draft: Draft, edit rng: Rng) -> Filling? {
+  tanks = draft.filling.grid
+  is_aimed = not draft.open.is_empty() and rng.chance(0.7)
+  square = try if is_aimed { rng.choice(draft.open) } else { rng.choice(tanks.squares) }
+  if rng.chance(0.8) {
+    return Filling(try shapes.reshape(tanks, square, edit rng), draft.filling.levels)
+  }
+
+  var levels = draft.filling.levels
+  levels[square.tank] = random_level(tanks, square.tank, edit rng)
+  Filling(tanks, levels)
+}
+
+fn assess(take filling: Filling, grade: Grade) -> Draft {
+  tanks = filling.grid
+  progress = solver.solve(tanks, filling.clues(tanks.lines()), grade.hardest)
+  open = tanks.squares.filter(square => progress.is_open(square))
+  key_steps = progress.steps.count(step => step.technique == grade.hardest)
+  missing_steps = max(tanks.size / 4 - key_steps, 0)
+  faults = open.size + tanks.size * (missing_steps + dullness(filling))
+  Draft { filling, open, faults }
+}
+
+// Counts what would make a puzzle dull: lines that are all dry or all wet, too little or too much
+// water, and too few tanks that are only partly full.
+fn dullness(filling: Filling) -> Int {
+  tanks = filling.grid
+  plain_lines = tanks.lines().count(line => filling.total(line) % tanks.size == 0)
+  wet_percent = 100 * tanks.squares.count(square => filling.is_wet(square)) / tanks.squares.size
+  plain_lines
+    + max((wet_percent - 50).abs() - 10, 0)
+    + max(tanks.tank_count / 2 - partly_full_count(filling), 0)
+}
+
+fn partly_full_count(filling: Filling) -> Int {
+  var with_water = Set<Size>(), with_air = Set<Size>()
+  for square in filling.grid.squares {
+    if filling.is_wet(square) { with_water.add(square.tank) } else { with_air.add(square.tank) }
+  }
+
+  with_water.count(tank => with_air.has(tank))
+}

@@ -1,0 +1,37 @@
+// A finished puzzle. The only way to get one is to solve it, which also grades it.
+import ./grid { Line }
+import ./reasoning { Step, Technique }
+import ./solver
+import ./water { Clue, Filling }
+
+// A puzzle has the lowest grade whose techniques are enough to finish it.
+pub table Grade | hardest: Technique {
+  easy          | :width
+  medium        | :depth
+  hard          | :combination
+}
+
+pub type Puzzle {
+  pub readonly answer: Filling,
+  pub readonly clues: List<Clue>,
+  pub readonly grade: Grade,
+  pub readonly steps: List<Step>,
+}
+
+// Returns the puzzle that shows these lines' totals, or none if the solver can't finish it.
+pub fn Puzzle.of(answer: Filling, shown: [Line]) -> Puzzle? {
+  clues = answer.clues(shown)
+  for grade in Grade.all {
+    progress = solver.solve(answer.grid, clues, grade.hardest)
+    if not answer.grid.squares.any(square => progress.is_open(square)) {
+      return Puzzle { answer, clues, grade, steps: progress.steps }
+    }
+  }
+
+  none
+}
+
+// Returns none if the line's total is hidden.
+pub fn Puzzle.shown_total(self, line: Line) -> Size? {
+  @clues.first_where(clue => clue.line == line)?.total
+}
