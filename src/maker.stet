@@ -14,8 +14,32 @@ pub fn make(size: Side, grade: Grade, seed: Int) -> Puzzle {
   loop {
     filling = search(size, grade, edit rng) else continue
     found = Puzzle.of(filling, filling.grid.lines()) else continue
-    if found.grade == grade { return found }
+    if found.grade != grade { continue }
+    made = hide_totals(found, edit rng)
+    if grade == :easy or made.clues.size < 2 * size { return made }
   }
+}
+
+table most_hidden(grade: Grade, size: Size) -> Int {
+  :easy   | _ => 0
+  :medium | _ => size / 2
+  :hard   | _ => 2 * size
+}
+
+// Hides totals in a random order, and keeps those that the puzzle can't do without at its grade.
+// The puzzle had its grade with every total shown, so working out a hidden one is no short cut.
+fn hide_totals(full: Puzzle, edit rng: Rng) -> Puzzle {
+  var lines = full.answer.grid.lines(), best = full
+  rng.shuffle(edit lines)
+  for line in lines {
+    if lines.size - best.clues.size == most_hidden(full.grade, full.answer.grid.size) { break }
+    others = best.clues.map(clue => clue.line).filter(shown => shown != line)
+    if Puzzle.of(full.answer, others) is some(sparser) and sparser.grade == full.grade {
+      best = sparser
+    }
+  }
+
+  best
 }
 
 // Keeps each random change that does no harm, until no faults are left. Returns none at a dead end.
