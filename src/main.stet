@@ -1,8 +1,9 @@
 import cli
 import io
 import ./maker
+import ./picture
 import ./plain_text
-import ./puzzle { Grade }
+import ./puzzle { Grade, Puzzle }
 import ./shapes { Side }
 
 type Seed = Int where it >= 0
@@ -15,9 +16,12 @@ data Options {
   seed: Seed?,             // the first puzzle's number, which is random if it's left out
   count: Count = 1,        // how many puzzles to make, with numbers that count up from the seed
   answers: Bool,           // print each puzzle's answer too
+  out: cli.File?,          // save SVG puzzles and answer keys in this folder, instead of printing
 } where count - 1 <= Int.max_value() - (seed else 0), "--seed is too large for this --count"
 
-Options is cli.Cli { grade as "--grade", count as "-n --count" }
+Options is cli.Cli {
+  grade as "--grade", count as "-n --count", out as "-o --out FOLDER"
+}
 
 // A seed that the program chooses is short enough to type again.
 const random_seeds = 1_000_000
@@ -27,11 +31,35 @@ fn run(options: Options) {
   for index in 0..options.count {
     seed = first_seed + index
     made = maker.make(options.size, options.grade, seed)
-    io.write_stdout("No. {seed}, {options.size} x {options.size}, {options.grade.name}\n\n")
-    io.write_stdout("{plain_text.draw(made, with_water: false)}\n")
-    if options.answers {
-      io.write_stdout("{plain_text.draw(made, with_water: true)}\n")
+    if options.out is some(folder) {
+      save(made, seed, folder.path())
+    } else {
+      print(made, seed, options.answers)
     }
+  }
+}
+
+fn print(made: Puzzle, seed: Int, with_answer: Bool) {
+  size = made.answer.grid.size
+  io.write_stdout("No. {seed}, {size} x {size}, {made.grade.name}\n\n")
+  io.write_stdout("{plain_text.draw(made, with_water: false)}\n")
+  if with_answer {
+    io.write_stdout("{plain_text.draw(made, with_water: true)}\n")
+  }
+}
+
+// A file's name says all that its contents depend on, so no puzzle can replace a different one. The
+// puzzle is saved last, so that it's never there without its key.
+fn save(made: Puzzle, seed: Int, folder: Path) {
+  size = made.answer.grid.size
+  stem = "{made.grade.name}-{size}x{size}-{seed}"
+  io.make_folders(folder)
+  for (name, contents) in [
+    ("{stem}-answer.svg", picture.draw(made, seed, :answer_key)),
+    ("{stem}.svg", picture.draw(made, seed, :question)),
+  ] {
+    io.save("{folder}/{name}", contents)
+    io.write_stdout("{name}\n")
   }
 }
 

@@ -1,5 +1,5 @@
 // These tests run the real main on a simulated machine.
-import server/scenarios { CommandResult, run_command }
+import server/scenarios { CommandResult, read_file, run_command, write_file }
 
 fn with_tool(scene: fn()) { scenarios.run(main, autostart: false, scene) }
 
@@ -42,5 +42,25 @@ test "a batch can't run past the largest seed" with scenarios {
     expect run_command("--seed {Int.max_value()}").exit_code == 0
     refused = run_command("--seed {Int.max_value()} --count 2")
     expect refused.exit_code == 2 and refused.stdout == ""
+  })
+}
+
+test "it saves the puzzle and its answer key in a new folder" with scenarios {
+  made = maker.make(6, :easy, 9)
+  with_tool(() => {
+    expect run_command("--size 6 --grade easy --seed 9 --out book/one")
+      == CommandResult { stdout: "easy-6x6-9-answer.svg\neasy-6x6-9.svg\n" }
+    expect read_file("book/one/easy-6x6-9.svg") == picture.draw(made, 9, :question)
+    expect read_file("book/one/easy-6x6-9-answer.svg") == picture.draw(made, 9, :answer_key)
+  })
+}
+
+test "a folder that can't be made is reported" with scenarios {
+  with_tool(() => {
+    write_file("book", "not a folder")
+    failed = run_command("--out book")
+    expect failed.exit_code == 1 and failed.stdout == ""
+    expect failed.stderr.starts_with("tanks: \"book\"")
+    expect read_file("book") == "not a folder"
   })
 }
