@@ -5,6 +5,7 @@ import ./picture
 import ./plain_text
 import ./puzzle { Grade, Puzzle }
 import ./shapes { Side }
+import ./walkthrough
 
 type Seed = Int where it >= 0
 type Count = Int where it >= 1
@@ -16,6 +17,7 @@ data Options {
   seed: Seed?,             // the first puzzle's number, which is random if it's left out
   count: Count = 1,        // how many puzzles to make, with numbers that count up from the seed
   answers: Bool,           // print each puzzle's answer too
+  explain: Bool,           // print or save the steps that solve each puzzle
   out: cli.File?,          // save SVG puzzles and answer keys in this folder, instead of printing
 } where count - 1 <= Int.max_value() - (seed else 0), "--seed is too large for this --count"
 
@@ -32,17 +34,18 @@ fn run(options: Options) {
     seed = first_seed + index
     made = maker.make(options.size, options.grade, seed)
     if options.out is some(folder) {
-      save(made, seed, folder.path())
+      save(made, seed, folder.path(), options.explain)
     } else {
-      print(made, seed, options.answers)
+      print(made, seed, options.answers, options.explain)
     }
   }
 }
 
-fn print(made: Puzzle, seed: Int, with_answer: Bool) {
+fn print(made: Puzzle, seed: Int, with_answer: Bool, with_steps: Bool) {
   size = made.answer.grid.size
   io.write_stdout("No. {seed}, {size} x {size}, {made.grade.name}\n\n")
   io.write_stdout("{plain_text.draw(made, with_water: false)}\n")
+  if with_steps { io.write_stdout("{walkthrough.write(made.steps)}\n") }
   if with_answer {
     io.write_stdout("{plain_text.draw(made, with_water: true)}\n")
   }
@@ -50,17 +53,21 @@ fn print(made: Puzzle, seed: Int, with_answer: Bool) {
 
 // A file's name says all that its contents depend on, so no puzzle can replace a different one. The
 // puzzle is saved last, so that it's never there without its key.
-fn save(made: Puzzle, seed: Int, folder: Path) {
+fn save(made: Puzzle, seed: Int, folder: Path, with_steps: Bool) {
   size = made.answer.grid.size
   stem = "{made.grade.name}-{size}x{size}-{seed}"
   io.make_folders(folder)
-  for (name, contents) in [
-    ("{stem}-answer.svg", picture.draw(made, seed, :answer_key)),
-    ("{stem}.svg", picture.draw(made, seed, :question)),
-  ] {
-    io.save("{folder}/{name}", contents)
-    io.write_stdout("{name}\n")
+  if with_steps {
+    save_file(folder, "{stem}-steps.txt", walkthrough.write(made.steps))
   }
+
+  save_file(folder, "{stem}-answer.svg", picture.draw(made, seed, :answer_key))
+  save_file(folder, "{stem}.svg", picture.draw(made, seed, :question))
+}
+
+fn save_file(folder: Path, name: Str, contents: Str) {
+  io.save("{folder}/{name}", contents)
+  io.write_stdout("{name}\n")
 }
 
 fn main() -> u8 {

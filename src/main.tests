@@ -64,3 +64,16 @@ test "a folder that can't be made is reported" with scenarios {
     expect read_file("book") == "not a folder"
   })
 }
+
+test "it prints or saves the steps if it's asked to" with scenarios {
+  steps = walkthrough.write(maker.make(5, :hard, 3).steps)
+  options = "--size 5 --grade hard --seed 3"
+  expect steps.contains("[combination]")
+  with_tool(() => {
+    expect run_command("{options} --explain").stdout == "{run_command(options).stdout}{steps}\n"
+    expect run_command("{options} --out book").exit_code == 0
+    expect read_file("book/hard-5x5-3-steps.txt") is none
+    expect run_command("{options} --out book --explain").exit_code == 0
+    expect read_file("book/hard-5x5-3-steps.txt") == steps
+  })
+}
