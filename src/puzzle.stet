@@ -1,6 +1,7 @@
 // A finished puzzle. The only way to get one is to solve it, which also grades it.
-import ./grid { Line }
+import ./grid { Line, Square }
 import ./reasoning { Step, Technique }
+import ./rules
 import ./solver
 import ./water { Clue, Filling }
 
@@ -16,6 +17,14 @@ pub type Puzzle {
   pub readonly clues: List<Clue>,
   pub readonly grade: Grade,
   pub readonly steps: List<Step>,
+}
+  // The answer's water stands level, and every total that's shown is exact.
+  claim every shading: Set<Square> {
+    if is_shaded_like(@answer, shading) { rules.fits(@answer.grid.squares, @clues, shading) }
+  }
+
+spec fn is_shaded_like(answer: Filling, shading: Set<Square>) -> Bool {
+  every square in answer.grid.squares { shading.has(square) == answer.is_wet(square) }
 }
 
 // Returns the puzzle that shows these lines' totals, or none if the solver can't finish it.

@@ -9,6 +9,7 @@ pub type Level = Size
 pub data Clue { line: Line, total: Size }
 
 pub type Filling { pub readonly grid: Grid, pub readonly levels: List<Level> }
+  claim @levels.size == @grid.tank_count
 
 // `levels` has one level for each tank.
 pub fn Filling.new(take tanks: Grid, take levels: List<Level>) -> Filling {
