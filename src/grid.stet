@@ -20,7 +20,7 @@ pub type Grid {
   pub readonly tank_count: Size,
   pub readonly squares: List<Square>,  // in reading order
 }
-  claim every square in @squares { square.tank < @tank_count }
+  claim every square in @squares { square.row < @size and square.tank < @tank_count }
 
 // `tanks` gives each square's tank, in reading order.
 pub fn Grid.new(size: Size, tank_count: Size, tanks: [Size]) -> Grid {

@@ -1,9 +1,12 @@
-// The rules of the puzzle in the spec's words, for claims. A shading is any set of wet squares.
+// The rules of the puzzle in the spec's words, for claims.
 import ./grid { Line, Square }
 import ./water { Clue }
 
+// Any way of shading the grid, right or wrong, as the squares that it makes wet.
+pub type Shading = List<Square>
+
 // Within a tank, every square level with or below a wet square is also wet.
-pub spec fn stands_level(squares: [Square], shading: Set<Square>) -> Bool {
+pub spec fn stands_level(squares: [Square], shading: Shading) -> Bool {
   every upper in squares {
     every lower in squares {
       if shading.has(upper) and lower.tank == upper.tank and lower.row >= upper.row {
@@ -17,10 +20,10 @@ pub spec fn is_in(line: Line, square: Square) -> Bool {
   line == :row(square.row) or line == :column(square.column)
 }
 
-pub spec fn is_exact(clue: Clue, squares: [Square], shading: Set<Square>) -> Bool {
+pub spec fn is_exact(clue: Clue, squares: [Square], shading: Shading) -> Bool {
   clue.total == squares.count(square => is_in(clue.line, square) and shading.has(square))
 }
 
-pub spec fn fits(squares: [Square], clues: [Clue], shading: Set<Square>) -> Bool {
+pub spec fn fits(squares: [Square], clues: [Clue], shading: Shading) -> Bool {
   stands_level(squares, shading) and every clue in clues { is_exact(clue, squares, shading) }
 }

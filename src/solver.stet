@@ -1,6 +1,7 @@
 // Solves a puzzle without guessing, by narrowing each tank's highest and lowest possible level.
 import ./grid { Grid, Square }
 import ./reasoning { Step, Tally, Technique }
+import ./rules { Shading }
 import ./water { Clue, Level }
 
 data Bounds { highest: Level, lowest: Level }
@@ -16,9 +17,22 @@ pub fn Progress.is_open(self, square: Square) -> Bool {
   not @is_wet(square) and not @is_dry(square)
 }
 
+// Whether these squares of the shading are all within their tanks' bounds.
+pub spec fn Progress.allows(self, squares: [Square], shading: Shading) -> Bool {
+  every square in squares {
+    square.tank < @bounds.size
+      and if shading.has(square) { not @is_dry(square) } else { not @is_wet(square) }
+  }
+}
+
 // Goes as far as it can with techniques up to `hardest`. It always takes the simplest step that
 // there is, so a technique appears in the steps only where all the simpler ones were stuck.
 pub fn solve(tanks: Grid, clues: [Clue], hardest: Technique) -> Progress {
+  // No shading that fits the puzzle is ever ruled out.
+  claim every shading: Shading {
+    if rules.fits(tanks.squares, clues, shading) { result.allows(tanks.squares, shading) }
+  }
+
   bounds = List.filled(tanks.tank_count, Bounds { highest: 0, lowest: tanks.size })
   var progress = Progress { bounds, steps: [] }
   var tallies = clues.map(clue => {
@@ -26,6 +40,17 @@ pub fn solve(tanks: Grid, clues: [Clue], hardest: Technique) -> Progress {
   })
 
   while simplest_step(tallies, hardest) is some(step) {
+    invariant every tally in tallies {
+      every square in tally.open { tanks.squares.has(square) }
+    }
+
+    invariant every shading: Shading {
+      if rules.fits(tanks.squares, clues, shading) {
+        progress.allows(tanks.squares, shading)
+          and every tally in tallies { tally.is_true_of(shading) }
+      }
+    }
+
     progress.record(step)
     for edit tally in tallies { progress.update(edit tally) }
   }
@@ -34,6 +59,12 @@ pub fn solve(tanks: Grid, clues: [Clue], hardest: Technique) -> Progress {
 }
 
 fn simplest_step(tallies: [Tally], hardest: Technique) -> Step? {
+  claim if result is some(step) {
+    tallies.has(step.tally) and every shading: Shading {
+      if step.tally.is_true_of(shading) { step.is_true_of(shading) }
+    }
+  }
+
   for technique in Technique.all {
     if Int(technique) > Int(hardest) { break }
     for tally in tallies {
@@ -45,6 +76,17 @@ fn simplest_step(tallies: [Tally], hardest: Technique) -> Step? {
 }
 
 fn Progress.record(edit self, take step: Step) {
+  claim every squares: List<Square> {
+    every shading: Shading {
+      if (old self).allows(squares, shading)
+          and rules.stands_level(squares, shading)
+          and step.is_true_of(shading)
+          and every square in step.tally.open { squares.has(square) } {
+        @allows(squares, shading)
+      }
+    }
+  }
+
   for square in step.wet {
     edit bounds = @bounds[square.tank]
     bounds.lowest = min(bounds.lowest, square.row)
@@ -60,6 +102,13 @@ fn Progress.record(edit self, take step: Step) {
 
 // Takes the squares that have been settled out of a tally.
 fn Progress.update(self, edit tally: Tally) {
+  claim every square in tally.open { (old tally).open.has(square) }
+  claim every shading: Shading {
+    if (old tally).is_true_of(shading) and @allows(old tally.open, shading) {
+      tally.is_true_of(shading)
+    }
+  }
+
   tally.needed -= tally.open.count(square => @is_wet(square))
   tally.open.retain(square => @is_open(square))
 }
