@@ -72,6 +72,10 @@ fn save_file(folder: Path, name: Str, contents: Str) {
 
 fn main() -> u8 {
   options = cli.read<Options>("tanks") catch e { return cli.report(e) }
-  run(options) catch e { return io.report(1, "tanks: {e}") }
+  run(options) catch e {
+    // After `| head`, stop quietly with the code that other commands use.
+    return if e.reason is :closed { 141 } else { io.report(1, "tanks: {e}") }
+  }
+
   0
 }

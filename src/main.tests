@@ -1,5 +1,5 @@
 // These tests run the real main on a simulated machine.
-import server/scenarios { CommandResult, read_file, run_command, write_file }
+import server/scenarios { CommandResult, read_file, run_command, start_command, write_file }
 
 fn with_tool(scene: fn()) { scenarios.run(main, autostart: false, scene) }
 
@@ -75,5 +75,13 @@ test "it prints or saves the steps if it's asked to" with scenarios {
     expect read_file("book/hard-5x5-3-steps.txt") is none
     expect run_command("{options} --out book --explain").exit_code == 0
     expect read_file("book/hard-5x5-3-steps.txt") == steps
+  })
+}
+
+test "a reader that goes away ends the run with 141" with scenarios {
+  with_tool(() => {
+    process = start_command("--count 1000")
+    process.close_output()
+    expect process.wait_for_exit(1m) == 141
   })
 }
