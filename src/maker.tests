@@ -55,3 +55,39 @@ test "a hard puzzle has no total to spare, and is still hard with them all" (
 
   expect not model_finishes(tanks, made.answer.clues(tanks.lines()), [:count, :width, :depth])
 }
+
+test "a puzzle isn't dull" (size: PrintedSide, grade: Grade, seed: Int) {
+  set_time_limit(120s)
+  answer = make(size, grade, seed).answer
+  expect answer.grid.lines().all(line => 0 < answer.total(line) < size)
+  expect 40
+    <= 100 * answer.grid.squares.count(square => answer.is_wet(square)) / (size * size)
+    <= 60
+  partly_full = List
+    .filled_by(answer.grid.tank_count, tank => answer.grid.squares_of(tank))
+    .count(squares => 0 < squares.count(square => answer.is_wet(square)) < squares.size)
+  expect 2 * partly_full >= answer.grid.tank_count
+}
+
+test "a reader who follows the steps gets the whole answer" (
+  size: PrintedSide,
+  grade: Grade,
+  seed: Int,
+) {
+  set_time_limit(120s)
+  made = make(size, grade, seed)
+  squares = made.answer.grid.squares
+  var marks = model.Marks {}
+  for step in made.steps {
+    expect made.clues.has(step.tally.clue)
+    line = made.answer.grid.squares_in(step.tally.clue.line)
+    expect step.tally.needed == step.tally.clue.total - line.count(square => marks.wet.has(square))
+    expect step.tally.open
+      == line.filter(square => not marks.wet.has(square) and not marks.dry.has(square))
+    for square in step.wet { marks = model.supposing(squares, marks, square, true) }
+    for square in step.dry { marks = model.supposing(squares, marks, square, false) }
+  }
+
+  expect marks.wet == Set.of(squares.filter(square => made.answer.is_wet(square)))
+  expect marks.dry == Set.of(squares.filter(square => not made.answer.is_wet(square)))
+}

@@ -37,7 +37,7 @@ pub fn deduce(tanks: Grid, clues: [Clue], allowed: [Technique]) -> Marks {
   }
 }
 
-fn supposing(squares: [Square], take marks: Marks, chosen: Square, is_wet: Bool) -> Marks {
+pub fn supposing(squares: [Square], take marks: Marks, chosen: Square, is_wet: Bool) -> Marks {
   for square in squares {
     if square.tank != chosen.tank { continue }
     if is_wet and square.row >= chosen.row { marks.wet.add(square) }
