@@ -30,9 +30,17 @@ const random_seeds = 1_000_000
 
 fn run(options: Options) {
   first_seed = options.seed else Random.below(random_seeds)
+  var seed_by_puzzle = Map<Text, Int>()
   for index in 0..options.count {
     seed = first_seed + index
     made = maker.make(options.size, options.grade, seed)
+
+    // The smallest grids have few enough puzzles that a batch can repeat one.
+    earlier = seed_by_puzzle.get_or_insert(plain_text.draw(made, with_water: false), seed)
+    if earlier != seed {
+      Log.line("tanks: No. {seed} is the same puzzle as No. {earlier}")
+    }
+
     if options.out is some(folder) {
       save(made, seed, folder.path(), options.explain)
     } else {

@@ -85,3 +85,12 @@ test "a reader that goes away ends the run with 141" with scenarios {
     expect process.wait_for_exit(1m) == 141
   })
 }
+
+test "a batch says when it repeats a puzzle" with scenarios {
+  set_time_limit(120s)
+  with_tool(() => {
+    batch = run_command("--size 5 --grade hard --seed 2757 --count 9")
+    expect batch.exit_code == 0 and batch.stdout.count("No. ") == 9
+    expect batch.stderr == "tanks: No. 2765 is the same puzzle as No. 2757\n"
+  })
+}
