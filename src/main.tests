@@ -94,3 +94,27 @@ test "a batch says when it repeats a puzzle" with scenarios {
     expect batch.stderr == "tanks: No. 2765 is the same puzzle as No. 2757\n"
   })
 }
+
+// Editors keep puzzles by their numbers, so a change to this output needs a good reason.
+test "a number still makes the puzzle that it made before" with scenarios {
+  with_tool(() => {
+    expect run_command("--size 5 --grade hard --seed 1").stdout == """
+      No. 1, 5 x 5, hard
+
+           2   2       2
+         +---+-------+-------+
+       2 | . | .   . | .   . |
+         |   +---+   |       |
+       2 | .   . | . | .   . |
+         |   +---+---+---+   |
+       2 | . | .   . | . | . |
+         +---+       |   +---+
+         | . | .   . | .   . |
+         |   +---+   |       |
+         | .   . | . | .   . |
+         +-------+---+-------+
+
+
+      """
+  })
+}

@@ -6,6 +6,11 @@ import ./shapes { Side }
 import ./solver
 import ./water { Filling, Level }
 
+// The search is tuned by these. Changing one changes the puzzle that each seed makes.
+const patience_per_row = 100  // changes that don't help, before it starts again
+const aiming_chance = 0.7     // that a change is to a tank where the solver was stuck
+const reshaping_chance = 0.8  // that a change is to a wall, and not to a level
+
 // A filling, and how far it is from being a good puzzle with every total shown.
 data Draft { filling: Filling, open: List<Square>, faults: Int }
 
@@ -46,11 +51,11 @@ fn hide_totals(full: Puzzle, edit rng: Rng) -> Puzzle {
 fn search(size: Side, grade: Grade, edit rng: Rng) -> Filling? {
   tanks = shapes.divide(size, edit rng)
   levels = List.filled_by(tanks.tank_count, tank => random_level(tanks, tank, edit rng))
-  var draft = assess(Filling(tanks, levels), grade), patience = 100 * size
+  var draft = assess(Filling(tanks, levels), grade), idle_changes = 0
   while draft.faults > 0 {
-    if patience == 0 { return none }
+    if idle_changes == patience_per_row * size { return none }
     changed = assess(change(draft, edit rng) else continue, grade)
-    patience = if changed.faults < draft.faults { 100 * size } else { patience - 1 }
+    idle_changes = if changed.faults < draft.faults { 0 } else { idle_changes + 1 }
     if changed.faults <= draft.faults { draft = changed }
   }
 
@@ -66,9 +71,9 @@ fn random_level(tanks: Grid, tank: Size, edit rng: Rng) -> Level {
 // Refills or reshapes one tank, most often where the solver was stuck.
 fn change(draft: Draft, edit rng: Rng) -> Filling? {
   tanks = draft.filling.grid
-  is_aimed = not draft.open.is_empty() and rng.chance(0.7)
+  is_aimed = not draft.open.is_empty() and rng.chance(aiming_chance)
   square = try if is_aimed { rng.choice(draft.open) } else { rng.choice(tanks.squares) }
-  if rng.chance(0.8) {
+  if rng.chance(reshaping_chance) {
     return Filling(try shapes.reshape(tanks, square, edit rng), draft.filling.levels)
   }
 
@@ -77,6 +82,8 @@ fn change(draft: Draft, edit rng: Rng) -> Filling? {
   Filling(tanks, levels)
 }
 
+// A larger puzzle should need its hardest technique more than once. Each other fault weighs as much
+// as a whole line of open squares.
 fn assess(take filling: Filling, grade: Grade) -> Draft {
   tanks = filling.grid
   progress = solver.solve(tanks, filling.clues(tanks.lines()), grade.hardest)
@@ -87,8 +94,8 @@ fn assess(take filling: Filling, grade: Grade) -> Draft {
   Draft { filling, open, faults }
 }
 
-// Counts what would make a puzzle dull: lines that are all dry or all wet, too little or too much
-// water, and too few tanks that are only partly full.
+// Counts what would make a puzzle dull: lines that are all dry or all wet, water outside 40 to 60
+// percent, and too few tanks that are only partly full.
 fn dullness(filling: Filling) -> Int {
   tanks = filling.grid
   plain_lines = tanks.lines().count(line => filling.total(line) % tanks.size == 0)
