@@ -17,3 +17,16 @@
 5. Every square is in one tank, and every tank is one crooked piece.
 6. The pictures show the puzzle that was checked, and only the answer key shows the water.
 7. The same size, grade and seed make the same puzzle.
+
+## Other rules that a user would notice
+- Crooked means that a tank is never a rectangle, so it has at least three squares.
+- A grid with a side of n has 2n - 4 tanks. A tank may be empty or full, but at least half of them
+  are partly full.
+- From 40 to 60 percent of the squares are wet, and no line is all wet or all dry.
+- A medium or hard puzzle hides at least one total.
+- Saving replaces files with the same names, makes the folder if it's missing, and prints each
+  file's name.
+- Two numbers can make the same puzzle, mostly among hard ones of 5 × 5. If that happens within a
+  batch, both are kept, and a line on standard error names them.
+- The exit code is 2 for a wrong option, 1 if something can't be saved or printed, and 141 if the
+  output's reader goes away. Puzzles that were saved before a failure stay.
