@@ -1,11 +1,7 @@
 # Notes
 
 ## Open questions
-- **Which sizes?** SPEC.md gives none. A side is 5 to 30 squares. In a row of 4 or fewer, comparing
-  combinations of widths never tells anything new, so no smaller puzzle can be hard. Above 30, the
-  squares are too small to shade on a printed page.
-- **What are the grades below hard?** SPEC.md only defines hard. There are two more, easy and
-  medium, and each is named for the hardest kind of step that it needs.
+None.
 
 ## Rules that must always hold
 1. The water in the answer stands level: in a tank, every square level with or below a wet square is
@@ -17,6 +13,11 @@
 5. Every square is in one tank, and every tank is one crooked piece.
 6. The pictures show the puzzle that was checked, and only the answer key shows the water.
 7. The same size, grade and seed make the same puzzle.
+8. A side is 5 to 30 squares. In a row of 4 or fewer, comparing combinations of widths never tells
+   anything new, so no smaller puzzle can be hard. Above 30, the squares are too small to shade on a
+   printed page.
+9. The grades are easy, medium and hard, and each is named for the hardest kind of step that it
+   needs.
 
 ## Other rules that a user would notice
 - Crooked means that a tank is never a rectangle, so it has at least three squares.
