@@ -347,3 +347,27 @@ test "hard 10 x 10 No. 43, with 60 of 100 squares wet, stays as it is" with scen
       """
   })
 }
+
+test "a number that once made too much water is within 40 to 60 percent" with scenarios {
+  set_time_limit(120s)
+  (options, size, grade, seed, fewest, most) = each(
+    ("--seed 18", 8, "medium", 18, 26, 38),
+    ("--grade hard --seed 40", 8, "hard", 40, 26, 38),
+    ("--size 9 --grade easy --seed 26", 9, "easy", 26, 33, 48),
+    ("--size 30 --grade hard --seed 1000", 30, "hard", 1000, 360, 540),
+  )
+
+  stem = "{grade}-{size}x{size}-{seed}"
+  with_tool(() => {
+    printed = run_command("{options} --answers")
+    expect printed.exit_code == 0
+    expect printed.stdout.starts_with("No. {seed}, {size} x {size}, {grade}\n")
+    expect fewest <= printed.stdout.count("~~~") <= most
+
+    expect run_command("{options} --out book")
+      == CommandResult { stdout: "{stem}-answer.svg\n{stem}.svg\n" }
+    key = read_file("book/{stem}-answer.svg") else panic("the key was saved")
+    pools = key.cut_text("<g id=\"water\"").1 else panic("a key has water")
+    expect pools.cut_text("</g>").0.count("<rect") == printed.stdout.count("~~~")
+  })
+}
