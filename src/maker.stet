@@ -2,6 +2,7 @@
 import random { Rng }
 import ./grid { Grid, Square }
 import ./puzzle { Grade, Puzzle }
+import ./rules
 import ./shapes { Side }
 import ./solver
 import ./water { Filling, Level }
@@ -15,6 +16,8 @@ const reshaping_chance = 0.8  // that a change is to a wall, and not to a level
 data Draft { filling: Filling, open: List<Square>, faults: Int }
 
 pub fn make(size: Side, grade: Grade, seed: Int) -> Puzzle {
+  claim rules.is_about_half_wet(result.answer)
+
   var rng = random.new(seed)
   loop {
     filling = search(size, grade, edit rng) else continue

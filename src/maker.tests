@@ -60,9 +60,8 @@ test "a puzzle isn't dull" (size: PrintedSide, grade: Grade, seed: Int) {
   set_time_limit(120s)
   answer = make(size, grade, seed).answer
   expect answer.grid.lines().all(line => 0 < answer.total(line) < size)
-  expect 40
-    <= 100 * answer.grid.squares.count(square => answer.is_wet(square)) / (size * size)
-    <= 60
+  wet_count = answer.grid.squares.count(square => answer.is_wet(square))
+  expect 40 * size * size <= 100 * wet_count <= 60 * size * size
   partly_full = List
     .filled_by(answer.grid.tank_count, tank => answer.grid.squares_of(tank))
     .count(squares => 0 < squares.count(square => answer.is_wet(square)) < squares.size)

@@ -84,13 +84,14 @@ def check(stem, grade, expected_size):
         assert len(rows) * len(columns) > len(tank), "a tank is a rectangle"
         assert water & tank in fillings(tank), "the water isn't level"
     assert all(len(water & line) == total for line, total in totals), "a total is wrong"
+    assert 40 * size**2 <= 100 * len(water) <= 60 * size**2, "the water isn't 40 to 60 percent"
 
     choices, answer = [fillings(tank) for tank in tanks], [[water & tank] for tank in tanks]
     assert narrow(choices, totals, True) == answer, "the key isn't the only answer"
     assert (narrow(choices, totals, False) != answer) == (grade == "hard"), "the grade is wrong"
 
 
-for size, count in [(5, 20), (6, 10), (9, 10), (15, 3), (30, 2)]:
+for size, count in [(5, 20), (6, 10), (8, 40), (9, 10), (15, 3), (30, 2)]:
     for grade in ["easy", "medium", "hard"]:
         options = f"--size {size} --grade {grade} --seed 1 --count {count} --out book"
         subprocess.run([os.environ["PROGRAM"], *options.split()], check=True, capture_output=True)
