@@ -12,18 +12,21 @@ None.
    grade. So a hard puzzle needs a step that compares combinations of tank widths.
 5. Every square is in one tank, and every tank is one crooked piece.
 6. The pictures show the puzzle that was checked, and only the answer key shows the water.
-7. The same size, grade and seed make the same puzzle.
+7. The same size, grade and seed make the same puzzle, with the same totals and steps. Editors keep
+   puzzles by their numbers, so a later version has to make it too, unless it broke a rule here.
 8. A side is 5 to 30 squares. In a row of 4 or fewer, comparing combinations of widths never tells
    anything new, so no smaller puzzle can be hard. Above 30, the squares are too small to shade on a
    printed page.
 9. The grades are easy, medium and hard, and each is named for the hardest kind of step that it
    needs.
+10. At every size and grade, at least 40 percent and at most 60 percent of the squares are wet, with
+    no rounding.
 
 ## Other rules that a user would notice
 - Crooked means that a tank is never a rectangle, so it has at least three squares.
 - A grid with a side of n has 2n - 4 tanks. A tank may be empty or full, but at least half of them
   are partly full.
-- From 40 to 60 percent of the squares are wet, and no line is all wet or all dry.
+- No line is all wet or all dry.
 - A medium or hard puzzle hides at least one total.
 - Saving replaces files with the same names, makes the folder if it's missing, and prints each
   file's name.

@@ -60,8 +60,12 @@ src/rules.stet):
 
 The proofs are about the puzzle before it's drawn, and don't say that the search ends.
 
-**Checked on every call:** the solver finishes the puzzle with the steps of its grade, and gets
-stuck with those of a lower grade.
+**Checked on every call:**
+- The solver finishes the puzzle with the steps of its grade, and gets stuck with those of a lower
+  grade.
+- From 40 to 60 percent of the answer's squares are wet, with no rounding. The search starts again
+  if they aren't, and it's proved that it never returns a puzzle outside that range
+  (src/maker.stet).
 
 **Only tested:**
 - That the solver misses no simple step, so that a hard puzzle really needs a combination. It's
@@ -70,3 +74,5 @@ stuck with those of a lower grade.
   to 30 × 30, and solves and grades it again from the walls and numbers alone.
 - That each tank is one crooked piece, that the search finds a puzzle, that a seed repeats, and
   that the explained steps lead to the answer.
+- That a number keeps its puzzle from one version to the next. test/kept_numbers.py pins one at every
+  size and grade.

@@ -24,8 +24,18 @@ pub fn make(size: Side, grade: Grade, seed: Int) -> Puzzle {
     found = Puzzle.of(filling, filling.grid.lines()) else continue
     if found.grade != grade { continue }
     made = hide_totals(found, edit rng)
+
+    // This comes after hide_totals, so that it can't change the random numbers that lead to a
+    // puzzle with the right amount of water.
+    if not has_right_amount_of_water(made.answer) { continue }
     if grade == :easy or made.clues.size < 2 * size { return made }
   }
+}
+
+fn has_right_amount_of_water(filling: Filling) -> Bool {
+  squares = filling.grid.squares
+  wet_count = squares.count(square => filling.is_wet(square))
+  2 * squares.size <= 5 * wet_count <= 3 * squares.size
 }
 
 table most_hidden(grade: Grade, size: Size) -> Int {
@@ -99,6 +109,9 @@ fn assess(take filling: Filling, grade: Grade) -> Draft {
 
 // Counts what would make a puzzle dull: lines that are all dry or all wet, water outside 40 to 60
 // percent, and too few tanks that are only partly full.
+//
+// The percentage is rounded down, so this lets through a little over 60, which `make` rejects.
+// The score steers the search, so making it exact would change puzzles that editors already keep.
 fn dullness(filling: Filling) -> Int {
   tanks = filling.grid
   plain_lines = tanks.lines().count(line => filling.total(line) % tanks.size == 0)
