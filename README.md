@@ -73,6 +73,8 @@ The proofs are about the puzzle before it's drawn, and don't say that the search
 - That the pictures show the puzzle that was proved. test/read_pictures.py reads the saved SVG, up
   to 30 × 30, and solves it again from the walls and numbers alone, to tell which of the three
   grades it has.
+- That the printed text shows it too. test/read_text.py does the same at every size, and checks that
+  each explained step follows by the technique that it names.
 - That each tank is one crooked piece, that the search finds a puzzle, that a seed repeats, and
   that the explained steps lead to the answer.
 - That a number keeps its puzzle from one version to the next. test/kept_numbers.py pins one at every

@@ -112,6 +112,10 @@ def check_rules(question, key, size, grade):
     assert all(len(water & line) == total for line, total in totals.items()), "a total is wrong"
     assert 40 * size**2 <= 100 * len(water) <= 60 * size**2, "the water isn't 40 to 60 percent"
 
+    found = find_grade(key)
+    assert found, "the steps don't show that the key is the only answer"
+    assert found == grade, f"the puzzle is really {found}"
+
     assert len(tanks) == 2 * size - 4, "the number of tanks is wrong"
     partly_full = [tank for tank in tanks if 0 < len(water & tank) < len(tank)]
     assert 2 * len(partly_full) >= len(tanks), "too few tanks are partly full"
@@ -119,7 +123,3 @@ def check_rules(question, key, size, grade):
     assert all(0 < len(water & line) < size for line in lines), "a line is all wet or all dry"
     fewest, most = {"easy": (0, 0), "medium": (1, size // 2), "hard": (1, 2 * size)}[grade]
     assert fewest <= len(lines) - len(totals) <= most, "the wrong number of totals is hidden"
-
-    found = find_grade(key)
-    assert found, "the steps don't show that the key is the only answer"
-    assert found == grade, f"the puzzle is really {found}"
