@@ -18,14 +18,37 @@ pub fn Line.has(self, square: Square) -> Bool {
 pub type Grid {
   pub readonly size: Size,
   pub readonly tank_count: Size,
-  pub readonly squares: List<Square>,  // in reading order
+  pub readonly squares: List<Square>,
 }
-  claim every square in @squares { square.row < @size and square.tank < @tank_count }
+  claim 1 <= @size <= max_size and @squares.size == @size * @size
+  claim every square in @squares {
+    square.row < @size and square.column < @size and square.tank < @tank_count
+  }
+
+  // The squares are in reading order.
+  claim every at, square in @squares { at == square.row * @size + square.column }
+
+// Every place in the grid has just one square, and so is in just one tank.
+pub proof fn has_each_square_once(tanks: Grid, row: Index, column: Index) {
+  require row < tanks.size and column < tanks.size
+  claim tanks.squares.count(square => square.row == row and square.column == column) == 1
+
+  at = row * tanks.size + column
+  prove tanks.squares[at].row == row and tanks.squares[at].column == column
+  count_differs_at(
+    tanks.squares,
+    at,
+    square => square.row == row and square.column == column,
+    _ => false,
+  )
+}
 
 // `tanks` gives each square's tank, in reading order.
 pub fn Grid.new(size: Size, tank_count: Size, tanks: [Size]) -> Grid {
   require 1 <= size <= max_size and tanks.size == size * size
   require tanks.all(tank => tank < tank_count)
+  claim result.size == size and result.tank_count == tank_count
+  claim every at, square in result.squares { square.tank == tanks[at] }
 
   squares = List.filled_by(tanks.size, at => {
     Square { row: at / size, column: at % size, tank: tanks[at] }
@@ -42,6 +65,11 @@ pub fn Grid.move_square(edit self, square: Square, tank: Size) {
 
 // Returns none for a place outside the grid.
 pub fn Grid.square_at(self, row: Int, column: Int) -> Square? {
+  claim (result is not none) == (0 <= row < @size and 0 <= column < @size)
+  claim every square: Square {
+    (result == square) == (@squares.has(square) and square.row == row and square.column == column)
+  }
+
   if 0 <= row < @size and 0 <= column < @size { @squares[row * @size + column] } else { none }
 }
 
