@@ -29,6 +29,10 @@ Options is cli.Cli {
 const random_seeds = 1_000_000
 
 fn run(options: Options) {
+  // What's printed or saved is the puzzle that the options and its own number make.
+  claim before print(made, seed, _, _) { made == maker.make(options.size, options.grade, seed) }
+  claim before save(made, seed, _, _) { made == maker.make(options.size, options.grade, seed) }
+
   first_seed = options.seed else Random.below(random_seeds)
   var seed_by_puzzle = Map<Text, Int>()
   for index in 0..options.count {

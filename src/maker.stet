@@ -16,7 +16,11 @@ const reshaping_chance = 0.8  // that a change is to a wall, and not to a level
 data Draft { filling: Filling, open: List<Square>, faults: Int }
 
 pub fn make(size: Side, grade: Grade, seed: Int) -> Puzzle {
+  claim result.grade == grade and result.answer.grid.size == size
   claim rules.is_about_half_wet(result.answer)
+
+  // An easy puzzle shows every total, and the others hide at least one.
+  claim if grade == :easy { result.clues.size == 2 * size } else { result.clues.size < 2 * size }
 
   var rng = random.new(seed)
   loop {
@@ -47,6 +51,8 @@ table most_hidden(grade: Grade, size: Size) -> Int {
 // Hides totals in a random order, and keeps those that the puzzle can't do without at its grade.
 // The puzzle had its grade with every total shown, so working out a hidden one is no short cut.
 fn hide_totals(full: Puzzle, edit rng: Rng) -> Puzzle {
+  claim result.answer == full.answer and result.grade == full.grade
+
   var lines = full.answer.grid.lines(), best = full
   rng.shuffle(edit lines)
   for line in lines {
@@ -62,6 +68,8 @@ fn hide_totals(full: Puzzle, edit rng: Rng) -> Puzzle {
 
 // Keeps each random change that does no harm, until no faults are left. Returns none at a dead end.
 fn search(size: Side, grade: Grade, edit rng: Rng) -> Filling? {
+  claim if result is some(filling) { filling.grid.size == size }
+
   tanks = shapes.divide(size, edit rng)
   levels = List.filled_by(tanks.tank_count, tank => random_level(tanks, tank, edit rng))
   var draft = assess(Filling(tanks, levels), grade), idle_changes = 0

@@ -44,6 +44,10 @@ spec fn wet_among(squares: [Square], levels: [Level]) -> [Square] {
 
 // Returns the puzzle that shows these lines' totals, or none if the solver can't finish it.
 pub fn Puzzle.of(answer: Filling, shown: [Line]) -> Puzzle? {
+  claim if result is some(found) {
+    found.answer == answer and found.clues.map(clue => clue.line) == shown
+  }
+
   clues = answer.clues(shown)
 
   // The answer fits, so it's within the solver's bounds, which leave room for only one shading.
