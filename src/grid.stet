@@ -59,6 +59,16 @@ pub fn Grid.new(size: Size, tank_count: Size, tanks: [Size]) -> Grid {
 
 pub fn Grid.move_square(edit self, square: Square, tank: Size) {
   require tank < @tank_count
+  proved require @squares.has(square)
+  claim @size == old @size and @tank_count == old @tank_count
+
+  // Only the tanks that lose and gain the square change.
+  claim every other in 0..@tank_count {
+    if other != square.tank and other != tank {
+      @squares.filter(each => each.tank == other)
+        == (old @squares).filter(each => each.tank == other)
+    }
+  }
 
   @squares[square.row * @size + square.column].tank = tank
 }

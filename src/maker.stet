@@ -13,10 +13,12 @@ const aiming_chance = 0.7     // that a change is to a tank where the solver was
 const reshaping_chance = 0.8  // that a change is to a wall, and not to a level
 
 // A filling, and how far it is from being a good puzzle with every total shown.
-data Draft { filling: Filling, open: List<Square>, faults: Int }
+type Draft { filling: Filling, open: List<Square>, faults: Int }
+  claim every square in @open { @filling.grid.squares.has(square) }
 
 pub fn make(size: Side, grade: Grade, seed: Int) -> Puzzle {
   claim result.grade == grade and result.answer.grid.size == size
+  claim rules.has_whole_tanks(result.answer.grid)
   claim rules.is_about_half_wet(result.answer)
 
   // An easy puzzle shows every total, and the others hide at least one.
@@ -52,6 +54,7 @@ table most_hidden(grade: Grade, size: Size) -> Int {
 // The puzzle had its grade with every total shown, so working out a hidden one is no short cut.
 fn hide_totals(full: Puzzle, edit rng: Rng) -> Puzzle {
   claim result.answer == full.answer and result.grade == full.grade
+  claim if full.grade == :easy and full.clues.size == 2 * full.answer.grid.size { result == full }
 
   var lines = full.answer.grid.lines(), best = full
   rng.shuffle(edit lines)
@@ -68,12 +71,16 @@ fn hide_totals(full: Puzzle, edit rng: Rng) -> Puzzle {
 
 // Keeps each random change that does no harm, until no faults are left. Returns none at a dead end.
 fn search(size: Side, grade: Grade, edit rng: Rng) -> Filling? {
-  claim if result is some(filling) { filling.grid.size == size }
+  claim if result is some(filling) {
+    filling.grid.size == size and rules.has_whole_tanks(filling.grid)
+  }
 
   tanks = shapes.divide(size, edit rng)
   levels = List.filled_by(tanks.tank_count, tank => random_level(tanks, tank, edit rng))
   var draft = assess(Filling(tanks, levels), grade), idle_changes = 0
   while draft.faults > 0 {
+    invariant draft.filling.grid.size == size and rules.has_whole_tanks(draft.filling.grid)
+
     if idle_changes == patience_per_row * size { return none }
     changed = assess(change(draft, edit rng) else continue, grade)
     idle_changes = if changed.faults < draft.faults { 0 } else { idle_changes + 1 }

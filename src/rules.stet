@@ -1,5 +1,5 @@
 // The rules of the puzzle in the spec's words, for claims.
-import ./grid { Line, Square }
+import ./grid { Grid, Line, Square }
 import ./water { Clue, Filling }
 
 // Any way of shading the grid, right or wrong, as the squares that it makes wet.
@@ -32,4 +32,33 @@ pub spec fn fits(squares: [Square], clues: [Clue], shading: Shading) -> Bool {
 pub spec fn is_about_half_wet(answer: Filling) -> Bool {
   squares = answer.grid.squares
   40 * squares.size <= 100 * squares.count(square => answer.is_wet(square)) <= 60 * squares.size
+}
+
+pub spec fn share_a_side(one: Square, other: Square) -> Bool {
+  (one.row == other.row and (one.column == other.column + 1 or other.column == one.column + 1))
+    or (one.column == other.column and (one.row == other.row + 1 or other.row == one.row + 1))
+}
+
+// None of these squares that's in the region shares a side with one that isn't.
+pub spec fn is_cut_off(region: [Square], squares: [Square]) -> Bool {
+  every one in squares {
+    every other in squares {
+      if share_a_side(one, other) { region.has(one) == region.has(other) }
+    }
+  }
+}
+
+// No part of these squares is cut off from the rest.
+pub spec fn is_one_piece(squares: [Square]) -> Bool {
+  every region: List<Square> {
+    if is_cut_off(region, squares) {
+      every square in squares { region.has(square) == region.has(squares[0]) }
+    }
+  }
+}
+
+pub spec fn has_whole_tanks(tanks: Grid) -> Bool {
+  every tank in 0..tanks.tank_count {
+    is_one_piece(tanks.squares.filter(square => square.tank == tank))
+  }
 }

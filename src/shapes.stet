@@ -1,6 +1,7 @@
 // Divides a grid into crooked tanks.
 import random { Rng }
 import ./grid { Grid, Square }
+import ./rules
 
 // A grid under 5 squares wide has no hard puzzle.
 pub type Side = Int where 5 <= it <= grid.max_size
@@ -12,6 +13,8 @@ const directions = [(-1, 0), (0, -1), (0, 1), (1, 0)]
 fn tank_count(size: Side) -> Size { 2 * size - 4 }
 
 pub fn divide(size: Side, edit rng: Rng) -> Grid {
+  claim result.size == size and rules.has_whole_tanks(result)
+
   loop {
     divided = grow_tanks(size, edit rng)
     if every tank in 0..divided.tank_count { is_crooked(divided.squares_of(tank)) } {
@@ -46,6 +49,11 @@ fn grow_tanks(size: Side, edit rng: Rng) -> Grid {
 // Moves a wall of `square` by one square, inward or outward. Returns none if the chosen side has no
 // wall between tanks, or if the move would spoil a tank.
 pub fn reshape(tanks: Grid, square: Square, edit rng: Rng) -> Grid? {
+  proved require tanks.squares.has(square)
+  claim if result is some(after) {
+    after.size == tanks.size and if rules.has_whole_tanks(tanks) { rules.has_whole_tanks(after) }
+  }
+
   (down, right) = directions[rng.below(directions.size)]
   neighbor = try tanks.square_at(square.row + down, square.column + right)
   if neighbor.tank == square.tank { return none }
@@ -71,16 +79,33 @@ fn span(indexes: [grid.Index]) -> Int {
 }
 
 fn is_one_piece(squares: [Square]) -> Bool {
+  claim if result { rules.is_one_piece(squares) }
+
   var reached = copy squares.first_items(1), visited = 0
   while visited < reached.size {
+    invariant is_joined_to_first(reached, squares)
+
     from = reached[visited]
     visited += 1
     for square in squares {
+      invariant is_joined_to_first(reached, squares) and reached.has(from)
+
       if (square.row - from.row).abs() + (square.column - from.column).abs() == 1 {
         reached.push_unique(square)
       }
     }
   }
 
+  proof pigeonhole(reached, square => square, squares)
   reached.size == squares.size
+}
+
+spec fn is_joined_to_first(reached: [Square], squares: [Square]) -> Bool {
+  reached.all_distinct(square => square)
+    and (every square in reached { squares.has(square) })
+    and every region: List<Square> {
+      if rules.is_cut_off(region, squares) {
+        every square in reached { region.has(square) == region.has(squares[0]) }
+      }
+    }
 }
