@@ -5,6 +5,7 @@ import ./puzzle { Grade, Puzzle }
 import ./rules
 import ./shapes { Side }
 import ./solver
+import ./walls
 import ./water { Filling, Level }
 
 // The search is tuned by these. Changing one changes the puzzle that each seed makes.
@@ -19,6 +20,7 @@ type Draft { filling: Filling, open: List<Square>, faults: Int }
 pub fn make(size: Side, grade: Grade, seed: Int) -> Puzzle {
   claim result.grade == grade and result.answer.grid.size == size
   claim rules.has_whole_tanks(result.answer.grid)
+  claim rules.walls_show_tanks(result.answer.grid)
   claim rules.is_about_half_wet(result.answer)
 
   // An easy puzzle shows every total, and the others hide at least one.
@@ -27,6 +29,7 @@ pub fn make(size: Side, grade: Grade, seed: Int) -> Puzzle {
   var rng = random.new(seed)
   loop {
     filling = search(size, grade, edit rng) else continue
+    proof walls.show_whole_tanks(filling.grid)
     found = Puzzle.of(filling, filling.grid.lines()) else continue
     if found.grade != grade { continue }
     made = hide_totals(found, edit rng)

@@ -57,8 +57,41 @@ pub spec fn is_one_piece(squares: [Square]) -> Bool {
   }
 }
 
+pub spec fn tank_squares(tanks: Grid, tank: Int) -> [Square] {
+  tanks.squares.filter(square => square.tank == tank)
+}
+
 pub spec fn has_whole_tanks(tanks: Grid) -> Bool {
-  every tank in 0..tanks.tank_count {
-    is_one_piece(tanks.squares.filter(square => square.tank == tank))
+  every tank in 0..tanks.tank_count { is_one_piece(tank_squares(tanks, tank)) }
+}
+
+// `other` is just below `one` or just to its right, and no wall is drawn between them.
+pub spec fn opens_into(tanks: Grid, one: Square, other: Square) -> Bool {
+  is_below = other.row == one.row + 1 and other.column == one.column
+  is_beside = other.row == one.row and other.column == one.column + 1
+  (is_below and not tanks.has_wall_above(other.row, other.column))
+    or (is_beside and not tanks.has_wall_left_of(other.row, other.column))
+}
+
+// There's no way into the region or out of it without crossing a wall.
+pub spec fn is_walled_in(tanks: Grid, region: [Square]) -> Bool {
+  every one in tanks.squares {
+    every other in tanks.squares {
+      if opens_into(tanks, one, other) { region.has(one) == region.has(other) }
+    }
+  }
+}
+
+// A reader can't see tank numbers, and takes two squares to share a tank unless walls part them.
+pub spec fn look_joined(tanks: Grid, one: Square, other: Square) -> Bool {
+  every region: List<Square> {
+    if is_walled_in(tanks, region) { region.has(one) == region.has(other) }
+  }
+}
+
+// So whatever is claimed about tank numbers is true of the tanks that a reader sees.
+pub spec fn walls_show_tanks(tanks: Grid) -> Bool {
+  every one in tanks.squares {
+    every other in tanks.squares { look_joined(tanks, one, other) == (one.tank == other.tank) }
   }
 }
