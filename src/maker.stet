@@ -19,7 +19,7 @@ type Draft { filling: Filling, open: List<Square>, faults: Int }
 
 pub fn make(size: Side, grade: Grade, seed: Int) -> Puzzle {
   claim result.grade == grade and result.answer.grid.size == size
-  claim rules.has_whole_tanks(result.answer.grid)
+  claim rules.has_crooked_tanks(result.answer.grid)
   claim rules.walls_show_tanks(result.answer.grid)
   claim rules.is_about_half_wet(result.answer)
 
@@ -29,7 +29,7 @@ pub fn make(size: Side, grade: Grade, seed: Int) -> Puzzle {
   var rng = random.new(seed)
   loop {
     filling = search(size, grade, edit rng) else continue
-    proof walls.show_whole_tanks(filling.grid)
+    proof walls.show_tanks(filling.grid)
     found = Puzzle.of(filling, filling.grid.lines()) else continue
     if found.grade != grade { continue }
     made = hide_totals(found, edit rng)
@@ -75,14 +75,14 @@ fn hide_totals(full: Puzzle, edit rng: Rng) -> Puzzle {
 // Keeps each random change that does no harm, until no faults are left. Returns none at a dead end.
 fn search(size: Side, grade: Grade, edit rng: Rng) -> Filling? {
   claim if result is some(filling) {
-    filling.grid.size == size and rules.has_whole_tanks(filling.grid)
+    filling.grid.size == size and rules.has_crooked_tanks(filling.grid)
   }
 
   tanks = shapes.divide(size, edit rng)
   levels = List.filled_by(tanks.tank_count, tank => random_level(tanks, tank, edit rng))
   var draft = assess(Filling(tanks, levels), grade), idle_changes = 0
   while draft.faults > 0 {
-    invariant draft.filling.grid.size == size and rules.has_whole_tanks(draft.filling.grid)
+    invariant draft.filling.grid.size == size and rules.has_crooked_tanks(draft.filling.grid)
 
     if idle_changes == patience_per_row * size { return none }
     changed = assess(change(draft, edit rng) else continue, grade)

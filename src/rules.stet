@@ -57,12 +57,32 @@ pub spec fn is_one_piece(squares: [Square]) -> Bool {
   }
 }
 
+pub spec fn covers(squares: [Square], row: Int, column: Int) -> Bool {
+  any square in squares { square.row == row and square.column == column }
+}
+
+pub spec data Rectangle { top: Int, left: Int, height: Int, width: Int }
+
+pub spec fn Rectangle.is_made_of(self, squares: [Square]) -> Bool {
+  (every square in squares {
+    @top <= square.row < @top + @height and @left <= square.column < @left + @width
+  })
+    and every row in @top..@top + @height {
+      every column in @left..@left + @width { covers(squares, row, column) }
+    }
+}
+
+// A tank with no squares counts as a rectangle.
+pub spec fn is_crooked(squares: [Square]) -> Bool {
+  is_one_piece(squares) and every rectangle: Rectangle { not rectangle.is_made_of(squares) }
+}
+
 pub spec fn tank_squares(tanks: Grid, tank: Int) -> [Square] {
   tanks.squares.filter(square => square.tank == tank)
 }
 
-pub spec fn has_whole_tanks(tanks: Grid) -> Bool {
-  every tank in 0..tanks.tank_count { is_one_piece(tank_squares(tanks, tank)) }
+pub spec fn has_crooked_tanks(tanks: Grid) -> Bool {
+  every tank in 0..tanks.tank_count { is_crooked(tank_squares(tanks, tank)) }
 }
 
 // `other` is just below `one` or just to its right, and no wall is drawn between them.

@@ -1,7 +1,7 @@
 // Divides a grid into crooked tanks.
 import random { Rng }
 import ./grid { Grid, Square }
-import ./rules
+import ./rules { Rectangle }
 
 // A grid under 5 squares wide has no hard puzzle.
 pub type Side = Int where 5 <= it <= grid.max_size
@@ -13,7 +13,7 @@ const directions = [(-1, 0), (0, -1), (0, 1), (1, 0)]
 fn tank_count(size: Side) -> Size { 2 * size - 4 }
 
 pub fn divide(size: Side, edit rng: Rng) -> Grid {
-  claim result.size == size and rules.has_whole_tanks(result)
+  claim result.size == size and rules.has_crooked_tanks(result)
 
   loop {
     divided = grow_tanks(size, edit rng)
@@ -51,7 +51,8 @@ fn grow_tanks(size: Side, edit rng: Rng) -> Grid {
 pub fn reshape(tanks: Grid, square: Square, edit rng: Rng) -> Grid? {
   proved require tanks.squares.has(square)
   claim if result is some(after) {
-    after.size == tanks.size and if rules.has_whole_tanks(tanks) { rules.has_whole_tanks(after) }
+    after.size == tanks.size
+      and if rules.has_crooked_tanks(tanks) { rules.has_crooked_tanks(after) }
   }
 
   (down, right) = directions[rng.below(directions.size)]
@@ -69,9 +70,42 @@ pub fn reshape(tanks: Grid, square: Square, edit rng: Rng) -> Grid? {
 
 // A crooked tank is one piece, and isn't a rectangle. So it has at least three squares.
 fn is_crooked(squares: [Square]) -> Bool {
-  is_one_piece(squares)
-    and span(squares.map(square => square.row)) * span(squares.map(square => square.column))
-      > squares.size
+  claim if result { rules.is_crooked(squares) }
+
+  if not is_one_piece(squares) { return false }
+  height = span(squares.map(square => square.row))
+  width = span(squares.map(square => square.column))
+  prove every rectangle: Rectangle {
+    if rectangle.is_made_of(squares) and squares.size > 0 { height * width <= squares.size }
+  } by {
+    prove 0 <= height <= rectangle.height and 0 <= width <= rectangle.width
+    count_rows(squares, rectangle, height, width)
+  }
+
+  height * width > squares.size
+}
+
+// The top `height` rows of a rectangle have at least `width` squares each.
+proof fn count_rows(squares: [Square], rectangle: Rectangle, height: Int, width: Int) {
+  require rectangle.is_made_of(squares)
+  require 0 <= height <= rectangle.height and 0 <= width <= rectangle.width
+  claim squares.count(square => square.row < rectangle.top + height) >= height * width
+
+  if height > 0 {
+    count_rows(squares, rectangle, height - 1, width)
+    count_row(squares, rectangle.top + height - 1, rectangle.left, width)
+  }
+}
+
+proof fn count_row(squares: [Square], row: Int, left: Int, width: Int) {
+  require width >= 0, every column in left..left + width { rules.covers(squares, row, column) }
+  claim squares.count(square => square.row == row and square.column < left + width) >= width
+
+  if width > 0 {
+    count_row(squares, row, left, width - 1)
+    prove rules.covers(squares, row, left + width - 1)
+    prove squares.count(square => square.row == row and square.column == left + width - 1) >= 1
+  }
 }
 
 fn span(indexes: [grid.Index]) -> Int {

@@ -2,8 +2,8 @@
 import ./grid { Grid, Square }
 import ./rules
 
-pub proof fn show_whole_tanks(tanks: Grid) {
-  require rules.has_whole_tanks(tanks)
+pub proof fn show_tanks(tanks: Grid) {
+  require rules.has_crooked_tanks(tanks)
   claim rules.walls_show_tanks(tanks)
 
   prove every one in tanks.squares {
@@ -16,7 +16,7 @@ pub proof fn show_whole_tanks(tanks: Grid) {
 }
 
 proof fn show_pair(tanks: Grid, one: Square, other: Square) {
-  require rules.has_whole_tanks(tanks), tanks.squares.has(one), tanks.squares.has(other)
+  require rules.has_crooked_tanks(tanks), tanks.squares.has(one), tanks.squares.has(other)
   claim rules.look_joined(tanks, one, other) == (one.tank == other.tank)
 
   stand_between_tanks(tanks)
