@@ -41,7 +41,7 @@ pub fn solve(tanks: Grid, clues: [Clue], hardest: Technique) -> Progress {
 
   while simplest_step(tallies, hardest) is some(step) {
     invariant every tally in tallies {
-      every square in tally.open { tanks.squares.has(square) }
+      tally.is_in_line() and every square in tally.open { tanks.squares.has(square) }
     }
 
     invariant every shading: Shading {
@@ -59,6 +59,7 @@ pub fn solve(tanks: Grid, clues: [Clue], hardest: Technique) -> Progress {
 }
 
 fn simplest_step(tallies: [Tally], hardest: Technique) -> Step? {
+  proved require every tally in tallies { tally.is_in_line() }
   claim if result is some(step) {
     tallies.has(step.tally) and every shading: Shading {
       if step.tally.is_true_of(shading) { step.is_true_of(shading) }
