@@ -67,6 +67,12 @@ pub spec fn Tally.is_stuck(self, technique: Technique) -> Bool {
   }
 }
 
+pub spec fn Tally.is_stuck_up_to(self, hardest: Technique) -> Bool {
+  every technique: Technique {
+    if Int(technique) <= Int(hardest) { @is_stuck(technique) }
+  }
+}
+
 // Returns none if the technique settles no square.
 pub fn Tally.step(self, technique: Technique) -> Step? {
   proved require @is_in_line()

@@ -3,6 +3,7 @@ import ./grid { Grid, Square }
 import ./reasoning { Step, Tally, Technique }
 import ./rules { Shading }
 import ./water { Clue, Level }
+import ./working
 
 data Bounds { highest: Level, lowest: Level }
 
@@ -25,6 +26,15 @@ pub spec fn Progress.allows(self, squares: [Square], shading: Shading) -> Bool {
   }
 }
 
+// The bounds say just what the steps have marked.
+pub spec fn Progress.matches_steps(self, squares: [Square]) -> Bool {
+  every square in squares {
+    square.tank < @bounds.size
+      and @is_wet(square) == working.is_marked(@steps, square, true)
+      and @is_dry(square) == working.is_marked(@steps, square, false)
+  }
+}
+
 // Goes as far as it can with techniques up to `hardest`. It always takes the simplest step that
 // there is, so a technique appears in the steps only where all the simpler ones were stuck.
 pub fn solve(tanks: Grid, clues: [Clue], hardest: Technique) -> Progress {
@@ -32,6 +42,12 @@ pub fn solve(tanks: Grid, clues: [Clue], hardest: Technique) -> Progress {
   claim every shading: Shading {
     if rules.fits(tanks.squares, clues, shading) { result.allows(tanks.squares, shading) }
   }
+
+  // It takes only steps that are allowed, and stops only when none is left.
+  claim working.follows(result.steps, tanks.squares, clues)
+  claim working.is_within(result.steps, hardest)
+  claim working.is_stuck(result.steps, tanks.squares, clues, hardest)
+  claim result.matches_steps(tanks.squares)
 
   bounds = List.filled(tanks.tank_count, Bounds { highest: 0, lowest: tanks.size })
   var progress = Progress { bounds, steps: [] }
@@ -51,8 +67,26 @@ pub fn solve(tanks: Grid, clues: [Clue], hardest: Technique) -> Progress {
       }
     }
 
+    invariant progress.matches_steps(tanks.squares)
+    invariant working.follows(progress.steps, tanks.squares, clues)
+    invariant working.is_within(progress.steps, hardest)
+    invariant tallies.size == clues.size and every at, tally in tallies {
+      tally.clue == clues[at] and working.is_left_by(tally, progress.steps, tanks.squares)
+    }
+
+    spec earlier = progress.steps
+    spec before = tallies
     progress.record(step)
+    proof working.last_step_keeps_marks(progress.steps, tanks.squares, clues)
+    prove progress.steps[..progress.steps.size - 1] == earlier
+    prove every tally in tallies { progress.matches_steps(tally.open) }
     for edit tally in tallies { progress.update(edit tally) }
+    prove every at, tally in tallies { working.is_updated(tally, before[at], progress.steps) }
+    prove every at, tally in tallies {
+      working.is_left_by(tally, progress.steps, tanks.squares)
+    } by {
+      working.updating_is_recounting(tally, before[at], progress.steps, earlier, tanks.squares)
+    }
   }
 
   progress
@@ -66,7 +100,19 @@ fn simplest_step(tallies: [Tally], hardest: Technique) -> Step? {
     }
   }
 
-  for technique in Technique.all {
+  claim if result is some(step) {
+    Int(step.technique) <= Int(hardest) and step.is_justified()
+  } else {
+    every tally in tallies { tally.is_stuck_up_to(hardest) }
+  }
+
+  for tried, technique in Technique.all {
+    invariant every tally in tallies {
+      every simpler: Technique {
+        if Int(simpler) < tried { tally.is_stuck(simpler) }
+      }
+    }
+
     if Int(technique) > Int(hardest) { break }
     for tally in tallies {
       if tally.step(technique) is some(step) { return step }
@@ -88,17 +134,39 @@ fn Progress.record(edit self, take step: Step) {
     }
   }
 
-  for square in step.wet {
+  claim @steps == old @steps + [step]
+  claim every squares: List<Square> {
+    if (old self).matches_steps(squares) { @matches_steps(squares) }
+  }
+
+  for done, square in step.wet {
+    invariant @bounds.size == old @bounds.size and every other: Square {
+      if other.tank < @bounds.size {
+        @is_dry(other) == (old self).is_dry(other)
+          and @is_wet(other)
+            == ((old self).is_wet(other) or working.reaches(step.wet[..done], other, true))
+      }
+    }
+
     edit bounds = @bounds[square.tank]
     bounds.lowest = min(bounds.lowest, square.row)
   }
 
-  for square in step.dry {
+  for done, square in step.dry {
+    invariant @bounds.size == old @bounds.size and every other: Square {
+      if other.tank < @bounds.size {
+        @is_wet(other) == ((old self).is_wet(other) or working.reaches(step.wet, other, true))
+          and @is_dry(other)
+            == ((old self).is_dry(other) or working.reaches(step.dry[..done], other, false))
+      }
+    }
+
     edit bounds = @bounds[square.tank]
     bounds.highest = max(bounds.highest, square.row + 1)
   }
 
   @steps.push(step)
+  proof working.last_step_adds_marks(@steps)
 }
 
 // Takes the squares that have been settled out of a tally.
@@ -109,6 +177,8 @@ fn Progress.update(self, edit tally: Tally) {
       tally.is_true_of(shading)
     }
   }
+
+  claim if @matches_steps(old tally.open) { working.is_updated(tally, old tally, @steps) }
 
   tally.needed -= tally.open.count(square => @is_wet(square))
   tally.open.retain(square => @is_open(square))
