@@ -1,9 +1,11 @@
 // A finished puzzle. The only way to get one is to solve it, which also grades it.
+import ./grading
 import ./grid { Line, Square }
 import ./reasoning { Step, Technique }
 import ./rules { Shading }
 import ./solver
 import ./water { Clue, Filling, Level }
+import ./working
 
 // A puzzle has the lowest grade whose techniques are enough to finish it.
 pub table Grade | hardest: Technique {
@@ -27,6 +29,33 @@ pub type Puzzle {
   claim every shading: Shading {
     if rules.fits(@answer.grid.squares, @clues, shading) { is_shaded_like(@answer, shading) }
   }
+
+  // Its steps are those of its grade, follow one from another, and lead to the whole answer.
+  claim working.is_within(@steps, @grade.hardest)
+  claim working.finishes(@steps, @answer.grid.squares, @clues)
+  claim every square in @answer.grid.squares {
+    working.is_marked(@steps, square, true) == @answer.is_wet(square)
+      and working.is_marked(@steps, square, false) != @answer.is_wet(square)
+  }
+
+  // No steps of a lower grade finish it, in any order.
+  claim is_beyond_grades(Int(@grade), @answer.grid.squares, @clues)
+
+// The spec's rule, which has to hold whatever the table of grades says.
+pub proof fn hard_needs_a_combination(made: Puzzle, steps: List<Step>) {
+  require made.grade == :hard, working.finishes(steps, made.answer.grid.squares, made.clues)
+  claim any step in steps { step.technique == :combination }
+
+  prove not working.can_finish(made.answer.grid.squares, made.clues, Grade.medium.hardest)
+  prove not working.is_within(steps, Grade.medium.hardest)
+}
+
+// Nobody can finish the puzzle with the steps of the first `count` grades.
+spec fn is_beyond_grades(count: Int, squares: [Square], clues: [Clue]) -> Bool {
+  every lower: Grade {
+    if Int(lower) < count { not working.can_finish(squares, clues, lower.hardest) }
+  }
+}
 
 spec fn is_shaded_like(answer: Filling, shading: Shading) -> Bool {
   every square in answer.grid.squares { shading.has(square) == answer.is_wet(square) }
@@ -54,10 +83,18 @@ pub fn Puzzle.of(answer: Filling, shown: [Line]) -> Puzzle? {
   spec own = wet_among(answer.grid.squares, answer.levels)
   prove is_shaded_like(answer, own)
   prove rules.fits(answer.grid.squares, clues, own)
-  for grade in Grade.all {
+  for tried, grade in Grade.all {
+    invariant tried == Grade.all.size or is_beyond_grades(tried, answer.grid.squares, clues)
+
     progress = solver.solve(answer.grid, clues, grade.hardest)
     if not answer.grid.squares.any(square => progress.is_open(square)) {
       return Puzzle { answer, clues, grade, steps: progress.steps }
+    }
+
+    prove if grade != :hard {
+      not working.can_finish(answer.grid.squares, clues, grade.hardest)
+    } by {
+      grading.nobody_finishes(progress.steps, answer.grid.squares, clues, own, grade.hardest)
     }
   }
 

@@ -6,11 +6,12 @@ import ./rules
 import ./water { Clue }
 
 // Marks carry through their tanks: wet ones level and downward, and dry ones level and upward.
+pub spec fn carries(from: Square, to: Square, is_wet: Bool) -> Bool {
+  to.tank == from.tank and if is_wet { to.row >= from.row } else { to.row <= from.row }
+}
+
 pub spec fn reaches(marked: [Square], square: Square, is_wet: Bool) -> Bool {
-  any from in marked {
-    square.tank == from.tank
-      and if is_wet { square.row >= from.row } else { square.row <= from.row }
-  }
+  any from in marked { carries(from, square, is_wet) }
 }
 
 pub spec fn marks(step: Step, square: Square, is_wet: Bool) -> Bool {
@@ -49,6 +50,12 @@ pub spec fn finishes(steps: [Step], squares: [Square], clues: [Clue]) -> Bool {
 
 pub spec fn is_within(steps: [Step], hardest: Technique) -> Bool {
   every step in steps { Int(step.technique) <= Int(hardest) }
+}
+
+pub spec fn can_finish(squares: [Square], clues: [Clue], hardest: Technique) -> Bool {
+  any steps: List<Step> {
+    is_within(steps, hardest) and finishes(steps, squares, clues)
+  }
 }
 
 // After these steps, no technique up to `hardest` settles another square in any line.
