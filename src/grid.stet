@@ -92,6 +92,11 @@ pub fn Grid.squares_in(self, line: Line) -> List<Square> {
 }
 
 pub fn Grid.lines(self) -> List<Line> {
+  claim result.size == 2 * @size
+  claim every index in 0..@size {
+    result[index] == :row(index) and result[@size + index] == :column(index)
+  }
+
   List.filled_by(@size, index => Line.row(index))
     + List.filled_by(@size, index => Line.column(index))
 }

@@ -26,6 +26,9 @@ pub fn make(size: Side, grade: Grade, seed: Int) -> Puzzle {
   // An easy puzzle shows every total, and the others hide at least one.
   claim if grade == :easy { result.clues.size == 2 * size } else { result.clues.size < 2 * size }
 
+  // Working out the hidden totals is no short cut: it has the same grade with them all shown.
+  claim Puzzle.of(result.answer, result.answer.grid.lines()) is some(full) and full.grade == grade
+
   var rng = random.new(seed)
   loop {
     filling = search(size, grade, edit rng) else continue
