@@ -65,6 +65,33 @@ test "a folder that can't be made is reported" with scenarios {
   })
 }
 
+test "saving replaces files with the same names" with scenarios {
+  made = maker.make(5, :easy, 1)
+  with_tool(() => {
+    for ending in [".svg", "-answer.svg", "-steps.txt"] {
+      write_file("book/easy-5x5-1{ending}", "an older file")
+    }
+
+    expect run_command("--size 5 --grade easy --seed 1 --explain --out book").exit_code == 0
+    expect read_file("book/easy-5x5-1.svg") == picture.draw(made, 1, :question)
+    expect read_file("book/easy-5x5-1-answer.svg") == picture.draw(made, 1, :answer_key)
+    expect read_file("book/easy-5x5-1-steps.txt") == walkthrough.write(made.steps)
+  })
+}
+
+test "a failed save keeps earlier puzzles, and leaves none without its key" with scenarios {
+  first = maker.make(5, :easy, 1)
+  with_tool(() => {
+    write_file("book/easy-5x5-2-answer.svg/blocker", "a folder has the second key's name")
+    failed = run_command("--size 5 --grade easy --seed 1 --count 3 --out book")
+    expect failed.exit_code == 1 and failed.stdout == "easy-5x5-1-answer.svg\neasy-5x5-1.svg\n"
+    expect failed.stderr.contains("easy-5x5-2-answer.svg")
+    expect read_file("book/easy-5x5-1.svg") == picture.draw(first, 1, :question)
+    expect read_file("book/easy-5x5-1-answer.svg") == picture.draw(first, 1, :answer_key)
+    expect read_file("book/easy-5x5-2.svg") is none
+  })
+}
+
 test "it prints or saves the steps if it's asked to" with scenarios {
   steps = walkthrough.write(maker.make(5, :hard, 3).steps)
   options = "--size 5 --grade hard --seed 3"
