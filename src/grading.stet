@@ -81,7 +81,6 @@ proof fn nobody_gets_further(
         is_known(last, stuck)
       }
     } by {
-      prove left.is_stuck(last.technique)
       prove every square in last.wet { is_marked(stuck, square, true) } by {
         mark_is_known(
           square, true, last.technique, last.tally, earlier, left, stuck, squares, answer,
@@ -96,21 +95,12 @@ proof fn nobody_gets_further(
     }
 
     prove is_known(last, stuck)
-    known_step_stays_behind(steps, stuck, squares)
   }
 }
 
 spec fn is_known(step: Step, stuck: [Step]) -> Bool {
   (every square in step.wet { is_marked(stuck, square, true) })
     and every square in step.dry { is_marked(stuck, square, false) }
-}
-
-proof fn known_step_stays_behind(steps: [Step], stuck: [Step], squares: [Square]) {
-  require steps.size > 0, is_behind(steps[..steps.size - 1], stuck, squares)
-  require is_known(steps[steps.size - 1], stuck)
-  claim is_behind(steps, stuck, squares)
-
-  working.last_step_adds_marks(steps)
 }
 
 // More marks only make a line tighter. So what `tally` shows after fewer steps, `left` would show
@@ -135,11 +125,9 @@ proof fn mark_is_known(
   claim is_marked(stuck, square, is_wet)
 
   clue = tally.clue
-  prove agrees(steps, squares, answer)
   shows_by_counting(square, is_wet, tally, steps, squares, answer)
   counts_grow(square, not is_wet, clue, steps, stuck, squares, answer)
   if is_open(stuck, square) {
-    prove left.open.has(square) and not left.shows(square, is_wet, technique)
     shows_by_counting(square, is_wet, left, stuck, squares, answer)
   }
 }

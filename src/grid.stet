@@ -35,12 +35,6 @@ pub proof fn has_each_square_once(tanks: Grid, row: Index, column: Index) {
 
   at = row * tanks.size + column
   prove tanks.squares[at].row == row and tanks.squares[at].column == column
-  count_differs_at(
-    tanks.squares,
-    at,
-    square => square.row == row and square.column == column,
-    _ => false,
-  )
 }
 
 // `tanks` gives each square's tank, in reading order.

@@ -45,9 +45,6 @@ pub type Puzzle {
 pub proof fn hard_needs_a_combination(made: Puzzle, steps: List<Step>) {
   require made.grade == :hard, working.finishes(steps, made.answer.grid.squares, made.clues)
   claim any step in steps { step.technique == :combination }
-
-  prove not working.can_finish(made.answer.grid.squares, made.clues, Grade.medium.hardest)
-  prove not working.is_within(steps, Grade.medium.hardest)
 }
 
 // Nobody can finish the puzzle with the steps of the first `count` grades.
@@ -84,6 +81,7 @@ pub fn Puzzle.of(answer: Filling, shown: [Line]) -> Puzzle? {
   prove is_shaded_like(answer, own)
   prove rules.fits(answer.grid.squares, clues, own)
   for tried, grade in Grade.all {
+    // The solver was stuck at each grade so far, and so any reader would be.
     invariant tried == Grade.all.size or is_beyond_grades(tried, answer.grid.squares, clues)
 
     progress = solver.solve(answer.grid, clues, grade.hardest)

@@ -272,7 +272,6 @@ proof fn add_tank(squares: [Square], others: [Square], tank: Size, total: Int, i
     if makes(others, shading, total) { can_make_beside(squares, tank, total, is_wet) }
   } by {
     whole = squares.filter(square => if square.tank == tank { is_wet } else { shading.has(square) })
-    prove is_all_or_nothing(squares, whole)
     count_same(
       squares,
       square => whole.has(square),

@@ -101,11 +101,7 @@ proof fn count_row(squares: [Square], row: Int, left: Int, width: Int) {
   require width >= 0, every column in left..left + width { rules.covers(squares, row, column) }
   claim squares.count(square => square.row == row and square.column < left + width) >= width
 
-  if width > 0 {
-    count_row(squares, row, left, width - 1)
-    prove rules.covers(squares, row, left + width - 1)
-    prove squares.count(square => square.row == row and square.column == left + width - 1) >= 1
-  }
+  if width > 0 { count_row(squares, row, left, width - 1) }
 }
 
 fn span(indexes: [grid.Index]) -> Int {
@@ -122,8 +118,6 @@ fn is_one_piece(squares: [Square]) -> Bool {
     from = reached[visited]
     visited += 1
     for square in squares {
-      invariant is_joined_to_first(reached, squares) and reached.has(from)
-
       if (square.row - from.row).abs() + (square.column - from.column).abs() == 1 {
         reached.push_unique(square)
       }

@@ -140,6 +140,7 @@ fn Progress.record(edit self, take step: Step) {
   }
 
   for done, square in step.wet {
+    // Each loop carries one kind of mark through its tanks, and leaves the other kind alone.
     invariant @bounds.size == old @bounds.size and every other: Square {
       if other.tank < @bounds.size {
         @is_dry(other) == (old self).is_dry(other)
@@ -166,7 +167,6 @@ fn Progress.record(edit self, take step: Step) {
   }
 
   @steps.push(step)
-  proof working.last_step_adds_marks(@steps)
 }
 
 // Takes the squares that have been settled out of a tally.

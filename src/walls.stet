@@ -24,7 +24,6 @@ proof fn show_pair(tanks: Grid, one: Square, other: Square) {
 
   // A tank is walled in, and since it's one piece, no smaller part of it is.
   prove rules.is_walled_in(tanks, tank) and rules.is_one_piece(tank)
-  prove tank.has(one) and tank.has(other) == (one.tank == other.tank)
   prove every region: List<Square> {
     if rules.is_walled_in(tanks, region) { rules.is_cut_off(region, tank) }
   }
@@ -37,6 +36,4 @@ proof fn stand_between_tanks(tanks: Grid) {
         == (rules.share_a_side(one, other) and one.tank == other.tank)
     }
   }
-
-  prove every square in tanks.squares { tanks.square_at(square.row, square.column) == square }
 }

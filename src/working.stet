@@ -77,33 +77,14 @@ pub spec fn keeps_marks(later: [Step], earlier: [Step], squares: [Square]) -> Bo
   }
 }
 
-pub proof fn last_step_adds_marks(steps: [Step]) {
-  require steps.size > 0
-  claim every square: Square {
-    every is_wet: Bool {
-      is_marked(steps, square, is_wet)
-        == (is_marked(steps[..steps.size - 1], square, is_wet)
-          or marks(steps[steps.size - 1], square, is_wet))
-    }
-  }
-}
-
 pub proof fn last_step_keeps_marks(steps: [Step], squares: [Square], clues: [Clue]) {
   require steps.size > 0, follows(steps, squares, clues)
   claim keeps_marks(steps, steps[..steps.size - 1], squares)
 
   earlier = steps[..steps.size - 1]
   last = steps[steps.size - 1]
-  last_step_adds_marks(steps)
   prove every square in last.wet { is_open(earlier, square) }
   prove every square in last.dry { is_open(earlier, square) }
-  prove every square in squares {
-    not (marks(last, square, true) and is_marked(earlier, square, false))
-  }
-
-  prove every square in squares {
-    not (marks(last, square, false) and is_marked(earlier, square, true))
-  }
 }
 
 // A tally stays up to date if it drops each square that has been settled, and counts the wet ones.
