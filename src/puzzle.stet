@@ -41,10 +41,18 @@ pub type Puzzle {
   // No steps of a lower grade finish it, in any order.
   claim is_beyond_grades(Int(@grade), @answer.grid.squares, @clues)
 
-// The spec's rule, which has to hold whatever the table of grades says.
+// These two name the techniques themselves, so that a slip in the table of grades can't hide.
 pub proof fn hard_needs_a_combination(made: Puzzle, steps: List<Step>) {
   require made.grade == :hard, working.finishes(steps, made.answer.grid.squares, made.clues)
   claim any step in steps { step.technique == :combination }
+}
+
+pub proof fn depth_tells_easy_from_medium(made: Puzzle) {
+  claim if made.grade == :easy { working.is_within(made.steps, :width) }
+  claim if made.grade == :medium {
+    working.is_within(made.steps, :depth)
+      and not working.can_finish(made.answer.grid.squares, made.clues, :width)
+  }
 }
 
 // Nobody can finish the puzzle with the steps of the first `count` grades.
