@@ -52,30 +52,42 @@ those of the grades before it, even if its hidden totals are filled in.
 
 ## What's proved and what's tested
 
-**Proved,** of every puzzle that the program makes (src/puzzle.stet, with the rules in
-src/rules.stet):
+**Proved,** of every puzzle that the program makes. The claims are in src/puzzle.stet and
+src/maker.stet, in terms that src/rules.stet and src/working.stet define.
+- It has the size that was asked for, with each of its squares once, in reading order.
 - The answer's water stands level in each tank, and every total that the puzzle shows is exact.
-- No other shading fits those tanks and totals. This follows from a proof that the solver's steps
-  never rule out a shading that fits.
+- No other shading fits those tanks and totals.
+- The tanks in these proofs are the ones that a reader sees: two squares share a tank just when no
+  walls part them.
+- Its steps are those of its grade. Each follows from a total that's shown and the steps before it,
+  by the technique that it names, and together they give the whole answer.
+- No steps of a lower grade finish it, in any order. So every way of working out a hard puzzle has a
+  combination in it.
+- The solver stops only when no allowed step is left.
+- An easy puzzle shows every total.
 
-The proofs are about the puzzle before it's drawn, and don't say that the search ends.
+**Checked on every call.** The search throws away whatever fails one of these checks, and tries
+again. It's proved that the checks are enough, and that no puzzle gets round them.
+- The puzzle has the grade that was asked for, and has it with every total filled in too.
+- Each tank is one piece, and isn't a rectangle. The proof about the walls rests on this.
+- From 40 to 60 percent of the answer's squares are wet, with no rounding.
+- A medium or hard puzzle hides at least one total.
 
-**Checked on every call:**
-- The solver finishes the puzzle with the steps of its grade, and gets stuck with those of a lower
-  grade.
-- From 40 to 60 percent of the answer's squares are wet, with no rounding. The search starts again
-  if they aren't, and it's proved that it never returns a puzzle outside that range
-  (src/maker.stet).
+**Where the proofs stop:**
+- A step is one of the four kinds under Grades, each of which looks at one line (`Tally.shows` in
+  src/reasoning.stet). Nothing is said of a reader who guesses, or compares several lines at once.
+- They cover the puzzle and its number up to where they're handed over to be printed or saved, and
+  not the text, the SVG or the wording of the steps.
+- They don't say that the search ends, or that the program never panics.
 
 **Only tested:**
-- That the solver misses no simple step, so that a hard puzzle really needs a combination. It's
-  compared with a separate model that marks single squares.
-- That the pictures show the puzzle that was proved. test/read_pictures.py reads the saved SVG, up
-  to 30 × 30, and solves it again from the walls and numbers alone, to tell which of the three
-  grades it has.
-- That the printed text shows it too. test/read_text.py does the same at every size, and checks that
-  each explained step follows by the technique that it names.
-- That each tank is one crooked piece, that the search finds a puzzle, that a seed repeats, and
-  that the explained steps lead to the answer.
+- That the pictures and the text show the puzzle that was proved, with water only in the answer.
+  test/read_pictures.py reads saved SVG up to 30 × 30, and test/read_text.py reads printed text at
+  every size. Both solve and grade it again from the walls and numbers alone (test/reader.py).
+- That the explained steps are worded truly. test/read_text.py follows each one.
+- That the search finds a puzzle, that it has 2n - 4 tanks with at least half of them partly full,
+  and that no line is all wet or all dry.
+- That a medium puzzle hides at most a quarter of its totals, and a hard one all that it can.
 - That a number keeps its puzzle from one version to the next. test/kept_numbers.py pins one at every
   size and grade.
+- The options, the exit codes and the saving of files.
