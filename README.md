@@ -52,7 +52,7 @@ those of the grades before it, even if its hidden totals are filled in.
 
 ## What's proved and what's tested
 
-**Proved,** of every puzzle that the program makes. The claims are in src/puzzle.stet and
+**Proved,** of every puzzle that the program makes. The main claims are in src/puzzle.stet and
 src/maker.stet, in terms that src/rules.stet and src/working.stet define.
 - It has the size that was asked for, with each of its squares once, in reading order.
 - The answer's water stands level in each tank, and every total that the puzzle shows is exact.

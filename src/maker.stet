@@ -25,6 +25,9 @@ pub fn make(size: Side, grade: Grade, seed: Int) -> Puzzle {
 
   // An easy puzzle shows every total, and the others hide at least one.
   claim if grade == :easy { result.clues.size == 2 * size } else { result.clues.size < 2 * size }
+  claim if grade == :easy {
+    result.clues.map(clue => clue.line) == result.answer.grid.lines()
+  }
 
   // Working out the hidden totals is no short cut: it has the same grade with them all shown.
   claim Puzzle.of(result.answer, result.answer.grid.lines()) is some(full) and full.grade == grade
