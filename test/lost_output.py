@@ -1,0 +1,29 @@
+#!/usr/bin/env python3
+"""Checks the exit code and the message when output is lost, for each thing that can be printed."""
+import os
+import subprocess
+
+COMMANDS = ["--seed 1", "--seed 1 --answers --explain", "--seed 1 --out book", "--help", "-h"]
+
+
+def full_disk():
+    return open("/dev/full", "wb")
+
+
+def closed_pipe():
+    reading, writing = os.pipe()
+    os.close(reading)
+    return open(writing, "wb")
+
+
+for options in COMMANDS:
+    for make_output, expected in [
+        (full_disk, (1, 'tanks: "standard output": the disk is full\n')),
+        (closed_pipe, (141, "")),
+    ]:
+        with make_output() as output:
+            ended = subprocess.run([os.environ["PROGRAM"], *options.split()],
+                                   stdout=output, stderr=subprocess.PIPE, text=True)
+        found = (ended.returncode, ended.stderr)
+        if found != expected:
+            raise SystemExit(f"{options}, to a {make_output.__name__}: {found}, not {expected}")
