@@ -82,12 +82,22 @@ fn save_file(folder: Path, name: Str, contents: Str) {
   io.write_stdout("{name}\n")
 }
 
-fn main() -> u8 {
-  options = cli.read<Options>("tanks") catch e { return cli.report(e) }
-  run(options) catch e {
-    // After `| head`, stop quietly with the code that other commands use.
-    return if e.reason is :closed { 141 } else { io.report(1, "tanks: {e}") }
+fn run_command_line() -> u8 {
+  options = cli.read<Options>("tanks", prints_help: false) catch e {
+    if e.reason is not :help { return cli.report(e) }
+
+    // If cli printed the help and it was lost, the exit code would be that of a crash.
+    for line in e.help { io.write_stdout("{line}\n") }
+    return 0
   }
 
+  run(options)
   0
+}
+
+fn main() -> u8 {
+  run_command_line() catch e {
+    // After `| head`, stop quietly with the code that other commands use.
+    if e.reason is :closed { 141 } else { io.report(1, "tanks: {e}") }
+  }
 }

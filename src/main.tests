@@ -28,6 +28,16 @@ test "a puzzle with a random seed says which it was" with scenarios {
   })
 }
 
+test "the help lists every option" with scenarios {
+  with_tool(() => {
+    help = run_command(each("--help", "-h"))
+    expect help.exit_code == 0 and help.stderr == "" and help.stdout.starts_with("usage: tanks ")
+    for name in ["size", "grade", "seed", "count", "answers", "explain", "out"] {
+      expect help.stdout.contains(" --{name} ")
+    }
+  })
+}
+
 test "an option that's out of range is refused" with scenarios {
   option = each("--size 4", "--size 31", "--grade fiendish", "--count 0", "--seed -1", "--seed x")
   with_tool(() => {
