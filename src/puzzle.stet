@@ -41,17 +41,25 @@ pub type Puzzle {
   // No steps of a lower grade finish it, in any order.
   claim is_beyond_grades(Int(@grade), @answer.grid.squares, @clues)
 
-// These two name the techniques themselves, so that a slip in the table of grades can't hide.
+// These three name each technique, so that no slip can hide in the table of grades, or in the order
+// of the techniques.
 pub proof fn hard_needs_a_combination(made: Puzzle, steps: List<Step>) {
   require made.grade == :hard, working.finishes(steps, made.answer.grid.squares, made.clues)
   claim any step in steps { step.technique == :combination }
 }
 
-pub proof fn depth_tells_easy_from_medium(made: Puzzle) {
-  claim if made.grade == :easy { working.is_within(made.steps, :width) }
-  claim if made.grade == :medium {
-    working.is_within(made.steps, :depth)
-      and not working.can_finish(made.answer.grid.squares, made.clues, :width)
+pub proof fn medium_needs_a_depth_or_more(made: Puzzle, steps: List<Step>) {
+  require made.grade == :medium, working.finishes(steps, made.answer.grid.squares, made.clues)
+  claim any step in steps { step.technique is :depth | :combination }
+}
+
+pub proof fn steps_suit_their_grade(made: Puzzle) {
+  claim every step in made.steps {
+    match made.grade {
+      :easy => step.technique is :count | :width
+      :medium => step.technique is :count | :width | :depth
+      :hard => true
+    }
   }
 }
 
