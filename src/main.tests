@@ -102,6 +102,38 @@ test "a failed save keeps earlier puzzles, and leaves none without its key" with
   })
 }
 
+test "whatever fails, a saved file is whole, and a puzzle has its key and steps" with scenarios {
+  set_time_limit(120s)
+  made = maker.make(5, :easy, 1)
+  command = "--size 5 --grade easy --seed 1 --explain --out book"
+
+  // Each of these may be there only if those before it are.
+  files = [
+    ("easy-5x5-1-steps.txt", walkthrough.write(made.steps)),
+    ("easy-5x5-1-answer.svg", picture.draw(made, 1, :answer_key)),
+    ("easy-5x5-1.svg", picture.draw(made, 1, :question)),
+  ]
+
+  with_tool(() => {
+    ended = simulate(() => run_command(command))
+    saved = files.count(((name, _)) => read_file("book/{name}") is not none)
+    for (name, contents) in files[..saved] { expect read_file("book/{name}") == contents }
+    for (name, _) in files[saved..] { expect not ended.stdout.contains(name) }
+    if ended.exit_code == 0 { expect saved == files.size }
+
+    expect run_command(command).exit_code == 0
+    for (name, contents) in files { expect read_file("book/{name}") == contents }
+  })
+}
+
+test "two runs can save in one folder at the same time" with scenarios {
+  set_time_limit(120s)
+  options = "--size 5 --grade easy --out book"
+  with_tool(() => {
+    scenarios.check_concurrent("{options} --seed 1 --count 2", "{options} --seed 2 --explain")
+  })
+}
+
 test "it prints or saves the steps if it's asked to" with scenarios {
   steps = walkthrough.write(maker.make(5, :hard, 3).steps)
   options = "--size 5 --grade hard --seed 3"
