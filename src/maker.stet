@@ -109,7 +109,8 @@ fn random_level(tanks: Grid, tank: Size, edit rng: Rng) -> Level {
 fn change(draft: Draft, edit rng: Rng) -> Filling? {
   tanks = draft.filling.grid
   is_aimed = not draft.open.is_empty() and rng.chance(aiming_chance)
-  square = try if is_aimed { rng.choice(draft.open) } else { rng.choice(tanks.squares) }
+  chosen = if is_aimed { rng.choice(draft.open) } else { rng.choice(tanks.squares) }
+  square = chosen else panic("a grid has at least one square")
   if rng.chance(reshaping_chance) {
     return Filling(try shapes.reshape(tanks, square, edit rng), draft.filling.levels)
   }
