@@ -1,7 +1,20 @@
 # Notes
 
 ## Open questions
-None.
+1. **Must a hard puzzle need a combination even from a reader who compares two lines?** Today it
+   needs one among steps that look at one line. A reader who also subtracts the totals of
+   neighboring lines can finish about one hard puzzle in seven without any (178 of 1,240 that were
+   tried, such as 5 × 5 No. 1 and 8 × 8 No. 6). Trying a level and following it to a contradiction
+   finished all 1,240. The first kind could be thrown away, but that would change those numbers'
+   puzzles (rule 7).
+2. **Is it a repeat if two puzzles have the same tanks and answer, but show different totals?** Today
+   it isn't, and there's no warning, as with hard 5 × 5 Nos. 4280 and 4282. Of 100 batches of 50 hard
+   5 × 5 puzzles, 27 had such a pair, and 1 had a repeat that was warned of. Mirror images aren't
+   warned of either. None of this was seen at 6 × 6 or 7 × 7. Warning of them would change no puzzle.
+3. **May one number have the same tanks at two grades?** Today it may, since each grade's search
+   starts from the same grid. About one number in 50 has the same tanks at easy and medium, such as
+   8 × 8 No. 92, with a different answer. A book can avoid that by giving each grade its own range
+   of numbers. Starting each grade from its own grid would change the puzzles that editors keep.
 
 ## Rules that must always hold
 1. The water in the answer stands level: in a tank, every square level with or below a wet square is
@@ -29,8 +42,10 @@ None.
 - No line is all wet or all dry.
 - A medium or hard puzzle hides at least one total.
 - Saving replaces files with the same names, makes the folder if it's missing, and prints each
-  file's name.
-- Two numbers can make the same puzzle, mostly among hard ones of 5 × 5. If that happens within a
-  batch, both are kept, and a line on standard error names them.
+  file's name. It leaves other files alone, including the steps from an earlier run.
+- A run that's killed while it saves may leave a hidden file whose name ends in `.saving~`.
+- Two numbers can make the same puzzle, with the same tanks and the same totals shown, mostly among
+  hard ones of 5 × 5. If that happens within a batch, both are kept, and a line on standard error
+  names them.
 - The exit code is 2 for a wrong option, 1 if something can't be saved or printed, and 141 if the
   output's reader goes away. Puzzles that were saved before a failure stay.

@@ -37,7 +37,8 @@ puzzle, the steps that solve it, and this answer:
 | `--answers` | prints the answer too. Saved puzzles always have a key |
 | `--explain` | prints the steps, or saves them as hard-10x10-7-steps.txt |
 
-A puzzle takes a few milliseconds at the default size, and up to about a second at the largest.
+A puzzle takes a few milliseconds at the default size. At the largest, most take under a second, and
+a hard one can take a few.
 
 ## Grades
 
@@ -61,8 +62,8 @@ src/maker.stet, in terms that src/rules.stet and src/working.stet define.
   walls part them.
 - Its steps are those of its grade. Each follows from a total that's shown and the steps before it,
   by the technique that it names, and together they give the whole answer.
-- No steps of a lower grade finish it, in any order. So every way of working out a hard puzzle has a
-  combination in it.
+- No steps of a lower grade finish it, in any order. So a reader who keeps to the four kinds of step
+  can't finish a hard puzzle without a combination, or a medium one with only counts and widths.
 - The solver stops only when no allowed step is left.
 - An easy puzzle shows every total.
 
@@ -75,7 +76,8 @@ again. It's proved that the checks are enough, and that no puzzle gets round the
 
 **Where the proofs stop:**
 - A step is one of the four kinds under Grades, each of which looks at one line (`Tally.shows` in
-  src/reasoning.stet). Nothing is said of a reader who guesses, or compares several lines at once.
+  src/reasoning.stet). Nothing is said of a reader who guesses, or compares several lines at once,
+  and such a reader may not need a combination (see the open questions in NOTES.md).
 - They cover the puzzle and its number up to where they're handed over to be printed or saved, and
   not the text, the SVG or the wording of the steps.
 - They don't say that the search ends, or that the program never panics.
@@ -90,4 +92,6 @@ again. It's proved that the checks are enough, and that no puzzle gets round the
 - That a medium puzzle hides at most a quarter of its totals, and a hard one all that it can.
 - That a number keeps its puzzle from one version to the next. test/kept_numbers.py pins one at every
   size and grade.
-- The options, the exit codes and the saving of files.
+- The options, the exit codes, and the warning that a batch repeats a puzzle.
+- That a saved file is whole, and a puzzle is never saved without its key, even after a kill, a power
+  cut or a full disk.
