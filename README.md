@@ -40,6 +40,9 @@ puzzle, the steps that solve it, and this answer:
 A puzzle takes a few milliseconds at the default size. At the largest, most take under a second, and
 a hard one can take a few.
 
+One number may have the same tanks at two grades, as 8 × 8 No. 92 does at easy and medium. So in a
+book, give each grade its own range of numbers.
+
 ## Grades
 
 No puzzle needs a guess. Each needs the steps of its own grade, and can't be finished with only
@@ -77,7 +80,7 @@ again. It's proved that the checks are enough, and that no puzzle gets round the
 **Where the proofs stop:**
 - A step is one of the four kinds under Grades, each of which looks at one line (`Tally.shows` in
   src/reasoning.stet). Nothing is said of a reader who guesses, or compares several lines at once,
-  and such a reader may not need a combination (see the open questions in NOTES.md).
+  and such a reader may not need a combination.
 - They cover the puzzle and its number up to where they're handed over to be printed or saved, and
   not the text, the SVG or the wording of the steps.
 - They don't say that the search ends, or that the program never panics.
