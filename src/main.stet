@@ -4,6 +4,7 @@ import ./maker
 import ./picture
 import ./plain_text
 import ./puzzle { Grade, Puzzle }
+import ./repeats { Batch }
 import ./shapes { Side }
 import ./walkthrough
 
@@ -34,15 +35,14 @@ fn run(options: Options) {
   claim before save(made, seed, _, _) { made == maker.make(options.size, options.grade, seed) }
 
   first_seed = options.seed else Random.below(random_seeds)
-  var seed_by_puzzle = Map<Text, Int>()
+  var batch = Batch.new()
   for index in 0..options.count {
     seed = first_seed + index
     made = maker.make(options.size, options.grade, seed)
 
     // The smallest grids have few enough puzzles that a batch can repeat one.
-    earlier = seed_by_puzzle.get_or_insert(plain_text.draw(made, with_water: false), seed)
-    if earlier != seed {
-      Log.line("tanks: No. {seed} is the same puzzle as No. {earlier}")
+    if batch.add(made, seed) is some(repeat) {
+      Log.line("tanks: No. {seed} {repeat.likeness.wording} No. {repeat.earlier_number}")
     }
 
     if options.out is some(folder) {

@@ -164,6 +164,38 @@ test "a batch says when it repeats a puzzle" with scenarios {
   })
 }
 
+test "a batch warns once of each repeat, and prints or saves every puzzle" with scenarios {
+  set_time_limit(120s)
+  (grade, first, last, warnings): (Grade, Int, Int, List<Text>) = each(
+    (:hard, 4280, 4282, ["No. 4282 has the same tanks and answer as No. 4280"]),
+    (:hard, 2140, 2141, []),  // Only their tanks are the same.
+    (
+      :hard,
+      7549,
+      7590,
+      [
+        "No. 7564 has the same tanks and answer as No. 7549",
+        "No. 7590 is the same puzzle as No. 7564",
+      ],
+    ),
+  )
+
+  options = "--size 5 --grade {grade.name} --seed {first} --count {last - first + 1}"
+  stderr = warnings.map(warning => "tanks: {warning}\n").join("")
+  var puzzles = "", names = ""
+  for seed in first..=last {
+    made = maker.make(5, grade, seed)
+    puzzles.add("No. {seed}, 5 x 5, {grade.name}\n\n{plain_text.draw(made, with_water: false)}\n")
+    names.add("{grade.name}-5x5-{seed}-answer.svg\n{grade.name}-5x5-{seed}.svg\n")
+  }
+
+  with_tool(() => {
+    expect run_command(options) == CommandResult { stdout: puzzles, stderr }
+    expect run_command("{options} --out book") == CommandResult { stdout: names, stderr }
+    for name in names.lines() { expect read_file("book/{name}") is not none }
+  })
+}
+
 // Editors keep puzzles by their numbers, so a change to this output needs a good reason.
 test "a number still makes the puzzle that it made before" with scenarios {
   with_tool(() => {

@@ -1,0 +1,62 @@
+// Finds the puzzles of a batch that repeat an earlier one.
+import ./grid { Grid }
+import ./puzzle { Puzzle }
+import ./water { Filling }
+
+// How a puzzle repeats another, from the closest likeness to the loosest.
+pub table Likeness | wording: LogLine {
+  same_puzzle      | "is the same puzzle as"
+  same_answer      | "has the same tanks and answer as"
+}
+
+pub data Repeat { likeness: Likeness, earlier_number: Int }
+
+// Puzzles are compared by what a reader sees, in reading order. Two that look alike may number
+// their tanks differently, or give an empty tank different levels.
+data Walls { above: Bool, left: Bool }
+data Question { walls: List<Walls>, totals: List<Size?> }
+data Answer { walls: List<Walls>, water: List<Bool> }
+
+// The number of the earliest puzzle with each question, and with each answer.
+pub type Batch {
+  first_by_question: Map<Question, Int> = Map(),
+  first_by_answer: Map<Answer, Int> = Map(),
+}
+
+pub fn Batch.new() -> Batch { Batch {} }
+
+// Returns the closest likeness that `made` has to an earlier puzzle, and the earliest that has it.
+pub fn Batch.add(edit self, made: Puzzle, number: Int) -> Repeat? {
+  question = question_of(made)
+  answer = answer_of(made.answer)
+  repeat = if @first_by_question.get(question) is some(earlier_number) {
+    Repeat { likeness: :same_puzzle, earlier_number }
+  } else if @first_by_answer.get(answer) is some(earlier_number) {
+    Repeat { likeness: :same_answer, earlier_number }
+  } else {
+    none
+  }
+
+  // A repeat is remembered too, since a later puzzle may be closer to it than to the one it
+  // repeats.
+  _ = @first_by_question.get_or_insert(question, number)
+  _ = @first_by_answer.get_or_insert(answer, number)
+  repeat
+}
+
+fn question_of(made: Puzzle) -> Question {
+  tanks = made.answer.grid
+  Question { walls: walls_of(tanks), totals: tanks.lines().map(line => made.shown_total(line)) }
+}
+
+fn answer_of(filling: Filling) -> Answer {
+  tanks = filling.grid
+  Answer { walls: walls_of(tanks), water: tanks.squares.map(square => filling.is_wet(square)) }
+}
+
+fn walls_of(tanks: Grid) -> List<Walls> {
+  tanks.squares.map(square => Walls {
+    above: tanks.has_wall_above(square.row, square.column),
+    left: tanks.has_wall_left_of(square.row, square.column),
+  })
+}
