@@ -168,7 +168,17 @@ test "a batch warns once of each repeat, and prints or saves every puzzle" with 
   set_time_limit(120s)
   (grade, first, last, warnings): (Grade, Int, Int, List<Text>) = each(
     (:hard, 4280, 4282, ["No. 4282 has the same tanks and answer as No. 4280"]),
+    (:hard, 3796, 3797, ["No. 3797 is a mirror image of No. 3796"]),
     (:hard, 2140, 2141, []),  // Only their tanks are the same.
+    (
+      :hard,
+      4254,
+      4282,
+      [
+        "No. 4280 is a mirror image of No. 4254",
+        "No. 4282 has the same tanks and answer as No. 4280",
+      ],
+    ),
     (
       :hard,
       7549,
@@ -178,6 +188,7 @@ test "a batch warns once of each repeat, and prints or saves every puzzle" with 
         "No. 7590 is the same puzzle as No. 7564",
       ],
     ),
+    (:medium, 7839, 7870, ["No. 7870 is a mirror image of No. 7839"]),
   )
 
   options = "--size 5 --grade {grade.name} --seed {first} --count {last - first + 1}"

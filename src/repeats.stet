@@ -7,6 +7,7 @@ import ./water { Filling }
 pub table Likeness | wording: LogLine {
   same_puzzle      | "is the same puzzle as"
   same_answer      | "has the same tanks and answer as"
+  mirror_image     | "is a mirror image of"
 }
 
 pub data Repeat { likeness: Likeness, earlier_number: Int }
@@ -33,6 +34,8 @@ pub fn Batch.add(edit self, made: Puzzle, number: Int) -> Repeat? {
     Repeat { likeness: :same_puzzle, earlier_number }
   } else if @first_by_answer.get(answer) is some(earlier_number) {
     Repeat { likeness: :same_answer, earlier_number }
+  } else if @first_by_answer.get(mirrored_answer_of(made.answer)) is some(earlier_number) {
+    Repeat { likeness: :mirror_image, earlier_number }
   } else {
     none
   }
@@ -52,6 +55,22 @@ fn question_of(made: Puzzle) -> Question {
 fn answer_of(filling: Filling) -> Answer {
   tanks = filling.grid
   Answer { walls: walls_of(tanks), water: tanks.squares.map(square => filling.is_wet(square)) }
+}
+
+// In a mirror, a square's left wall is the one that was on the right of the square opposite it.
+fn mirrored_answer_of(filling: Filling) -> Answer {
+  tanks = filling.grid
+  opposites = tanks.squares.map(square => {
+    tanks.square_at(square.row, tanks.size - 1 - square.column) else panic("it's in the same row")
+  })
+
+  Answer {
+    walls: opposites.map(square => Walls {
+      above: tanks.has_wall_above(square.row, square.column),
+      left: tanks.has_wall_left_of(square.row, square.column + 1),
+    }),
+    water: opposites.map(square => filling.is_wet(square)),
+  }
 }
 
 fn walls_of(tanks: Grid) -> List<Walls> {

@@ -49,3 +49,41 @@ test "the closest likeness wins, even to a repeat, and then the earliest puzzle"
     (:same_puzzle, 1),
   ]
 }
+
+test "a mirror image is a repeat, whichever totals are shown" {
+  mirrored = puzzle_of("aab AAb cBB", each(rows, rows + columns))
+  expect repeats_in([puzzle_of("abb aBB AAc"), mirrored]) == [none, (:mirror_image, 1)]
+}
+
+test "a mirror image has both its walls and its water flipped" {
+  first = puzzle_of("abb Acc DDD")
+  expect repeats_in([first, puzzle_of("bba ccA DDD")]) == [none, (:mirror_image, 1)]
+  expect repeats_in([first, puzzle_of("bba CCa DDD")]) == [none, none]
+  expect repeats_in([first, puzzle_of("abb ccE DDD")]) == [none, none]
+}
+
+// Each tank is full or empty, so its water is level whichever way up it is.
+test "a grid that's turned, or flipped from top to bottom, isn't a repeat" {
+  other = each(
+    "ccc Abb AAA",  // upside down
+    "ccc bbA AAA",  // a half turn
+    "cAA cbA cbA",  // a quarter turn to the right
+    "Abc Abc AAc",  // a quarter turn to the left
+    "AAc Abc Abc",  // flipped along each diagonal
+    "cbA cbA cAA",
+  )
+
+  expect repeats_in([puzzle_of("AAA Abb ccc"), puzzle_of(other)]) == [none, none]
+}
+
+test "a symmetrical puzzle doesn't repeat itself, and its repeat isn't called a mirror image" {
+  sketch = "aba AAA CCC"
+  expect repeats_in([puzzle_of(sketch), puzzle_of(sketch, rows)]) == [none, (:same_answer, 1)]
+}
+
+test "the same answer wins over an earlier mirror image" {
+  left = puzzle_of("abb aBB AAc")
+  right = puzzle_of("aab AAb cBB")
+  expect repeats_in([left, puzzle_of("abb aBB AAc", rows), right, puzzle_of("aab AAb cBB", rows)])
+    == [none, (:same_answer, 1), (:mirror_image, 1), (:same_answer, 3)]
+}
