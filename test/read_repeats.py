@@ -1,0 +1,46 @@
+#!/usr/bin/env python3
+"""Works out a large batch's warnings from the text that it prints, by comparing every pair."""
+import os
+import subprocess
+from collections import namedtuple
+
+# Hard puzzles of 5 x 5 repeat the most: about one in four of these does.
+COUNT = 1500
+
+# `question` has the walls and the totals. `answer` has the walls and the water, and no totals.
+Printed = namedtuple("Printed", "number question answer mirrored_answer")
+
+LIKENESSES = {
+    "is the same puzzle as": lambda a, b: a.question == b.question,
+    "has the same tanks and answer as": lambda a, b: a.answer == b.answer,
+    "is a mirror image of": lambda a, b: a.mirrored_answer == b.answer,
+}
+
+
+def read_puzzles(text):
+    parts = text.split("\n\n")
+    for heading, question, key in zip(parts[0::3], parts[1::3], parts[2::3]):
+        number = int(heading.removeprefix("No. ").split(",")[0])
+        answer = [line[3:] for line in key.split("\n")[1:]]
+        yield Printed(number, question, answer, [line[::-1] for line in answer])
+
+
+def warning_for(puzzle, earlier_puzzles):
+    for wording, applies in LIKENESSES.items():
+        for earlier in earlier_puzzles:
+            if applies(earlier, puzzle):
+                return f"tanks: No. {puzzle.number} {wording} No. {earlier.number}\n"
+    return ""
+
+
+options = f"--size 5 --grade hard --seed 1 --count {COUNT} --answers"
+ended = subprocess.run([os.environ["PROGRAM"], *options.split()],
+                       capture_output=True, text=True, check=True)
+puzzles = list(read_puzzles(ended.stdout))
+assert [puzzle.number for puzzle in puzzles] == list(range(1, COUNT + 1)), "a puzzle is missing"
+
+expected = "".join(warning_for(puzzle, puzzles[:at]) for at, puzzle in enumerate(puzzles))
+assert all(wording in expected for wording in LIKENESSES), "a kind of repeat wasn't tried"
+if ended.stderr != expected:
+    differing = set(ended.stderr.splitlines()) ^ set(expected.splitlines())
+    raise SystemExit(f"{options}: the warnings are wrong, as in {sorted(differing)[:4]}")
