@@ -1,6 +1,9 @@
 // Finds the puzzles of a batch that repeat an earlier one.
+part proofs/repeats
+
 import ./grid { Grid }
 import ./puzzle { Puzzle }
+import ./rules
 import ./water { Filling }
 
 // How a puzzle repeats another, from the closest likeness to the loosest.
@@ -18,16 +21,43 @@ data Walls { above: Bool, left: Bool }
 data Question { walls: List<Walls>, totals: List<Size?> }
 data Answer { walls: List<Walls>, water: List<Bool> }
 
+pub data Numbered { puzzle: Puzzle, number: Int }
+
 // The number of the earliest puzzle with each question, and with each answer.
 pub type Batch {
   first_by_question: Map<Question, Int> = Map(),
   first_by_answer: Map<Answer, Int> = Map(),
+  pub readonly added: ProofOnly<List<Numbered>> = proof_only([]),
 }
+  claim every question: Question {
+    @first_by_question.get(question) == first_asking(@added, question)
+  }
+  claim every answer: Answer {
+    @first_by_answer.get(answer) == first_answered(@added, answer)
+  }
 
-pub fn Batch.new() -> Batch { Batch {} }
+pub fn Batch.new() -> Batch {
+  claim result.added.size == 0
+
+  Batch {}
+}
 
 // Returns the closest likeness that `made` has to an earlier puzzle, and the earliest that has it.
 pub fn Batch.add(edit self, made: Puzzle, number: Int) -> Repeat? {
+  claim @added == old @added + [Numbered { puzzle: made, number }]
+
+  // A puzzle is reported just if it repeats an earlier one.
+  claim (result is none)
+    == every likeness: Likeness { first_like(old @added, likeness, made) is none }
+
+  claim if result is some(found) {
+    first_like(old @added, found.likeness, made) == found.earlier_number
+      and every closer: Likeness {
+        if Int(closer) < Int(found.likeness) { first_like(old @added, closer, made) is none }
+      }
+  }
+
+  proof look_up(@added, made)
   question = question_of(made)
   answer = answer_of(made.answer)
   repeat = if @first_by_question.get(question) is some(earlier_number) {
@@ -44,7 +74,21 @@ pub fn Batch.add(edit self, made: Puzzle, number: Int) -> Repeat? {
   // repeats.
   _ = @first_by_question.get_or_insert(question, number)
   _ = @first_by_answer.get_or_insert(answer, number)
+  @added = proof_only(@added + [Numbered { puzzle: made, number }])
   repeat
+}
+
+// The number of the earliest of these puzzles that `later` has this likeness to.
+spec fn first_like(puzzles: [Numbered], likeness: Likeness, later: Puzzle) -> Int? {
+  puzzles.first_where(each => is_like(likeness, each.puzzle, later))?.number
+}
+
+spec fn is_like(likeness: Likeness, earlier: Puzzle, later: Puzzle) -> Bool {
+  match likeness {
+    :same_puzzle => rules.is_same_puzzle(earlier, later)
+    :same_answer => rules.is_same_answer(earlier.answer, later.answer)
+    :mirror_image => rules.is_mirror_image(earlier.answer, later.answer)
+  }
 }
 
 fn question_of(made: Puzzle) -> Question {

@@ -1,5 +1,6 @@
 // The rules of the puzzle in the spec's words, for claims.
 import ./grid { Grid, Line, Square }
+import ./puzzle { Puzzle }
 import ./water { Clue, Filling }
 
 // Any way of shading the grid, right or wrong, as the squares that it makes wet.
@@ -113,5 +114,43 @@ pub spec fn look_joined(tanks: Grid, one: Square, other: Square) -> Bool {
 pub spec fn walls_show_tanks(tanks: Grid) -> Bool {
   every one in tanks.squares {
     every other in tanks.squares { look_joined(tanks, one, other) == (one.tank == other.tank) }
+  }
+}
+
+// Every grid has the same border, so each square's top and left sides tell all of its walls.
+pub spec fn has_same_walls(one: Grid, other: Grid) -> Bool {
+  one.size == other.size and every square in one.squares {
+    one.has_wall_above(square.row, square.column) == other.has_wall_above(square.row, square.column)
+      and one.has_wall_left_of(square.row, square.column)
+        == other.has_wall_left_of(square.row, square.column)
+  }
+}
+
+pub spec fn is_same_puzzle(one: Puzzle, other: Puzzle) -> Bool {
+  has_same_walls(one.answer.grid, other.answer.grid) and every index in 0..one.answer.grid.size {
+    one.shown_total(:row(index)) == other.shown_total(:row(index))
+      and one.shown_total(:column(index)) == other.shown_total(:column(index))
+  }
+}
+
+pub spec fn is_same_answer(one: Filling, other: Filling) -> Bool {
+  has_same_walls(one.grid, other.grid) and every a in one.grid.squares {
+    every b in other.grid.squares {
+      if a.row == b.row and a.column == b.column { one.is_wet(a) == other.is_wet(b) }
+    }
+  }
+}
+
+// Flipping `one` from left to right gives the walls and the wet squares of `other`.
+pub spec fn is_mirror_image(one: Filling, other: Filling) -> Bool {
+  one.grid.size == other.grid.size and every a in one.grid.squares {
+    every b in other.grid.squares {
+      if a.row == b.row and a.column + b.column == one.grid.size - 1 {
+        one.is_wet(a) == other.is_wet(b)
+          and one.grid.has_wall_above(a.row, a.column) == other.grid.has_wall_above(b.row, b.column)
+          and one.grid.has_wall_left_of(a.row, a.column)
+            == other.grid.has_wall_left_of(b.row, b.column + 1)
+      }
+    }
   }
 }
