@@ -57,6 +57,15 @@ pub fn Batch.add(edit self, made: Puzzle, number: Int) -> Repeat? {
       }
   }
 
+  // An editor who trusts the silence never prints a puzzle whose answer a reader already has.
+  claim every earlier in old @added {
+    every is_mirrored: Bool {
+      if rules.gives_away(earlier.puzzle.answer, made.answer, is_mirrored) { result is not none }
+    }
+  } by {
+    copies_are_alike(earlier.puzzle.answer, made.answer)
+  }
+
   proof look_up(@added, made)
   question = question_of(made)
   answer = answer_of(made.answer)

@@ -154,3 +154,25 @@ pub spec fn is_mirror_image(one: Filling, other: Filling) -> Bool {
     }
   }
 }
+
+// `b` is where `a` lands when its grid is copied, as it is or in a mirror.
+pub spec fn lands_on(a: Square, b: Square, size: Int, is_mirrored: Bool) -> Bool {
+  b.row == a.row and b.column == if is_mirrored { size - 1 - a.column } else { a.column }
+}
+
+// A reader who has solved `one` can copy out the answer to `other`: the same squares share a tank,
+// whatever its number, and the same squares are wet. This doesn't rest on how walls are found.
+pub spec fn gives_away(one: Filling, other: Filling, is_mirrored: Bool) -> Bool {
+  size = one.grid.size
+  other.grid.size == size and every a in one.grid.squares {
+    every b in other.grid.squares {
+      if lands_on(a, b, size, is_mirrored) {
+        one.is_wet(a) == other.is_wet(b) and every c in one.grid.squares {
+          every d in other.grid.squares {
+            if lands_on(c, d, size, is_mirrored) { (a.tank == c.tank) == (b.tank == d.tank) }
+          }
+        }
+      }
+    }
+  }
+}

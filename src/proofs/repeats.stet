@@ -60,3 +60,8 @@ proof fn answers_match(one: Filling, other: Filling) {
 proof fn mirrored_answers_match(one: Filling, other: Filling) {
   claim (answer_of(one) == mirrored_answer_of(other)) == rules.is_mirror_image(one, other)
 }
+
+proof fn copies_are_alike(one: Filling, other: Filling) {
+  claim if rules.gives_away(one, other, false) { rules.is_same_answer(one, other) }
+  claim if rules.gives_away(one, other, true) { rules.is_mirror_image(one, other) }
+}
