@@ -40,6 +40,16 @@ puzzle, the steps that solve it, and this answer:
 A puzzle takes a few milliseconds at the default size. At the largest, most take under a second, and
 a hard one can take a few.
 
+Small grids can repeat, above all hard ones of 5 × 5. If a puzzle has the same tanks and answer as an
+earlier one in its batch, or is its mirror image from left to right, it's still printed or saved, and
+one line on standard error names the two, whichever totals they show:
+
+    tanks: No. 4280 is a mirror image of No. 4254
+    tanks: No. 4282 has the same tanks and answer as No. 4280
+
+If they show the same totals in the same tanks, the line says `is the same puzzle as`. Puzzles from
+separate runs aren't compared.
+
 One number may have the same tanks at two grades, as 8 × 8 No. 92 does at easy and medium. So in a
 book, give each grade its own range of numbers.
 
@@ -70,6 +80,14 @@ src/maker.stet, in terms that src/rules.stet and src/working.stet define.
 - The solver stops only when no allowed step is left.
 - An easy puzzle shows every total.
 
+**Proved,** of the search for repeats (`Batch.add` in src/repeats.stet). Giving it each puzzle of a
+batch, and writing the warning, are only tested.
+- It reports a puzzle just when an earlier one has the same walls and totals, the same walls and
+  water, or their mirror image. It gives the first of those three that applies, and the earliest
+  puzzle that it's true of.
+- It never misses an earlier puzzle with the same tanks and answer, mirrored or not, however the
+  program numbers their tanks.
+
 **Checked on every call.** The search throws away whatever fails one of these checks, and tries
 again. It's proved that the checks are enough, and that no puzzle gets round them.
 - The puzzle has the grade that was asked for, and has it with every total filled in too.
@@ -95,6 +113,8 @@ again. It's proved that the checks are enough, and that no puzzle gets round the
 - That a medium puzzle hides at most a quarter of its totals, and a hard one all that it can.
 - That a number keeps its puzzle from one version to the next. test/kept_numbers.py pins one at every
   size and grade.
-- The options, the exit codes, and the warning that a batch repeats a puzzle.
+- That each repeat gets its one line on standard error. test/read_repeats.py works out a large
+  batch's warnings again from the text that it prints.
+- The options and the exit codes.
 - That a saved file is whole, and a puzzle is never saved without its key, even after a kill, a power
   cut or a full disk.
