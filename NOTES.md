@@ -23,6 +23,14 @@
 11. A puzzle gets one warning if it repeats an earlier one in its batch, and otherwise none. It's a
     repeat if it has the same tanks and answer, or their mirror image from left to right, whichever
     totals are shown.
+12. No two puzzles in a book have the same tanks, even in a mirror from left to right, whatever their
+    grades, water and totals.
+13. Each puzzle of a book appears once, and its own key is on the page that it names.
+14. The same plan always makes the same book, and each puzzle is the one that its size, grade and
+    number make alone.
+15. A run that's stopped never leaves a puzzle without its key, and two books never mix in a folder.
+16. No page of a book shows a seed. Nothing on it overlaps or comes within 10 mm of the paper's edge,
+    and squares to be shaded are at least 5.5 mm wide.
 
 ## Other rules that a user would notice
 - Crooked means that a tank is never a rectangle, so it has at least three squares.
@@ -30,8 +38,8 @@
   are partly full.
 - No line is all wet or all dry.
 - A medium or hard puzzle hides at least one total.
-- Saving replaces files with the same names, makes the folder if it's missing, and prints each
-  file's name. It leaves other files alone, including the steps from an earlier run.
+- Saving a batch replaces files with the same names, makes the folder if it's missing, and prints
+  each file's name. It leaves other files alone, including the steps from an earlier run.
 - A run that's killed while it saves may leave a hidden file whose name ends in `.saving~`.
 - A puzzle is compared with all the earlier ones in its batch, including those that were repeats.
   Its warning is one line on standard error, the first of these that applies. B is its number, and A
@@ -41,10 +49,20 @@
      same.
   3. `tanks: No. B is a mirror image of No. A`, if flipping A from left to right gives B's walls and
      wet squares.
-- The same tanks with different water aren't a repeat, nor is a grid that's turned or flipped from
-  top to bottom. A puzzle doesn't repeat itself by being symmetrical.
+- In a batch, the same tanks with different water aren't a repeat, nor is a grid that's turned or
+  flipped from top to bottom. A puzzle doesn't repeat itself by being symmetrical.
 - The warnings are the same whether puzzles are printed or saved. A repeat is still kept, and doesn't
   change the exit code.
 - One number may have the same tanks at two grades.
-- The exit code is 2 for a wrong option, 1 if something can't be saved or printed, and 141 if the
-  output's reader goes away. Puzzles that were saved before a failure stay.
+- The exit code is 2 for a wrong option or plan, 1 if something can't be read, saved or printed, and
+  141 if the output's reader goes away. Puzzles that were saved before a failure stay.
+- A plan's words are in lower case, and its numbers are plain digits, with no sign. A comment may be
+  indented and in any encoding, but can't follow a section on its line. Only a line feed ends a line,
+  and a byte-order mark at the start of the plan is ignored.
+- Only a section's first number is limited to 999999999. Those that it goes on to try may be higher.
+- `--book` refuses another option even if it has its default value, as `--size 8` does. But `--help`
+  still prints the help beside it, as it does beside a value that's out of range.
+- A book's pages are saved from the last to the first. Those that were saved before a failure stay,
+  and have to be removed before that folder can take a book.
+- If two runs save books in one folder at once, the later waits for the earlier, and is refused if
+  that saved a page.
