@@ -1,0 +1,68 @@
+// Reads the plan of a book, which has a line such as "12 easy 6x6 from 100" for each section.
+import ./puzzle { Grade }
+import ./shapes { Side }
+
+const max_puzzles = 400
+const max_first_seed = 999_999_999
+
+type Count = Int where 1 <= it <= max_puzzles
+type FirstSeed = Int where 0 <= it <= max_first_seed
+
+pub data Section { count: Count, grade: Grade, size: Side, first_seed: FirstSeed }
+
+table Fault | message: LogLine {
+  bad_shape | "expected a section, such as: 12 easy 6x6 from 100"
+  bad_count | "the count has to be from 1 to 400"
+  bad_grade | "the grade has to be easy, medium or hard"
+  bad_size  | "the size has to be a square, from 5x5 to 30x30"
+  bad_seed  | "the first number has to be from 0 to 999999999"
+  too_many  | "this takes the book over 400 puzzles"
+}
+
+pub type WrongPlan = wrong_line(number: Int, fault: Fault) | no_sections
+
+pub WrongPlan is Shown {
+  fn text(self) -> LogLine {
+    match self {
+      :wrong_line(number, fault) => "line {number} of the plan: {fault.message}"
+      :no_sections => "the plan has no sections"
+    }
+  }
+}
+
+// This takes bytes, so that a comment needn't be UTF-8.
+pub fn parse(contents: [u8]) -> List<Section> {
+  var sections = List<Section>(), total = 0
+  lines = (contents.strip_prefix("\u{feff}") else contents).split('\n').list()
+  for index, line in lines {
+    if line.trim().is_empty() or line.trim().starts_with("#") { continue }
+    section = parse_section(line) catch fault { fail WrongPlan.wrong_line(index + 1, fault) }
+    total += section.count
+    if total > max_puzzles { fail WrongPlan.wrong_line(index + 1, :too_many) }
+    sections.push(section)
+  }
+
+  if sections.is_empty() { fail WrongPlan.no_sections }
+  sections
+}
+
+fn parse_section(line: [u8]) -> Section {
+  text = line.utf8() else fail Fault.bad_shape
+  [count, grade, size, "from", first_seed] = text.words().list() else fail Fault.bad_shape
+  Section {
+    count: parse_count(count) else fail Fault.bad_count,
+    grade: Grade.from_name(grade) else fail Fault.bad_grade,
+    size: parse_size(size) else fail Fault.bad_size,
+    first_seed: parse_first_seed(first_seed) else fail Fault.bad_seed,
+  }
+}
+
+fn parse_count(word: Str) -> Count? { Count.of(try word.parse_digits(10)) }
+
+fn parse_first_seed(word: Str) -> FirstSeed? { FirstSeed.of(try word.parse_digits(10)) }
+
+fn parse_size(word: Str) -> Side? {
+  (width, some(height)) = word.cut('x') else return none
+  side = try width.parse_digits(10)
+  if height.parse_digits(10) == side { Side.of(side) } else { none }
+}

@@ -1,0 +1,71 @@
+const sample = Section { count: 12, grade: :easy, size: 6, first_seed: 100 }
+
+test "it reads back any section" (section: Section) {
+  size = "{section.size}x{section.size}"
+  expect parse("{section.count} {section.grade.name} {size} from {section.first_seed}") == [section]
+}
+
+test "it takes the smallest and the largest of everything, in order" {
+  expect parse("1 hard 30x30 from 0\n399 medium 5x5 from 999999999\n") == [
+    Section { count: 1, grade: :hard, size: 30, first_seed: 0 },
+    Section { count: 399, grade: :medium, size: 5, first_seed: 999_999_999 },
+  ]
+}
+
+test "spacing, blank lines, comments and a byte-order mark make no difference" {
+  expect parse(
+    each(
+      " \t12  easy\t6x6 \r from 100 \r\r\n",
+      "\n \t\r\n12 easy 6x6 from 100\n\n",
+      "#1 easy 5x5 from 1\n  # indented\n12 easy 6x6 from 100\n#",
+      "\u{feff}12 easy 6x6 from 100",
+      "\u{feff}# A book\r\n012 easy 6x6 from 0100",
+    )
+  ) == [sample]
+}
+
+test "a comment needn't be UTF-8, but a section does" {
+  latin_e: [u8] = [0xe9]
+  expect parse(concat(["# caf", latin_e, "\n12 easy 6x6 from 100"])) == [sample]
+  expect parse(concat(["\n12 easy 6x6 from 100", latin_e])) fails :wrong_line(2, :bad_shape)
+}
+
+test "it names the first wrong line, counting every line" {
+  (line, fault): (Str, Fault) = each(
+    ("1 easy 6x6", :bad_shape),
+    ("1 easy 6x6 from", :bad_shape),
+    ("1 easy 6x6 to 1", :bad_shape),
+    ("1 easy 6 x 6 from 1", :bad_shape),
+    ("1 easy 6x6 from 1 # gentle", :bad_shape),
+    ("0 easy 6x6 from 1", :bad_count),
+    ("+1 easy 6x6 from 1", :bad_count),
+    ("401 easy 6x6 from 1", :bad_count),
+    ("99999999999999999999 easy 6x6 from 1", :bad_count),
+    ("1 Easy 6x6 from 1", :bad_grade),
+    ("1 easy 6 from 1", :bad_size),
+    ("1 easy x from 1", :bad_size),
+    ("1 easy 6x7 from 1", :bad_size),
+    ("1 easy 6x6x6 from 1", :bad_size),
+    ("1 easy 4x4 from 1", :bad_size),
+    ("1 easy 31x31 from 1", :bad_size),
+    ("1 easy 6x6 from -1", :bad_seed),
+    ("1 easy 6x6 from 1000000000", :bad_seed),
+    ("400 easy 6x6 from 1", :too_many),
+  )
+
+  text = "# A book\r\n\r\n1 easy 6x6 from 1\r\n{line}\r\nwrong too"
+  _ = parse(text) catch e {
+    expect e == :wrong_line(4, fault)
+    return
+  }
+
+  panic("the plan was accepted")
+}
+
+test "a plan needs a section" {
+  expect parse(each("", "\n \n", "# 1 easy 6x6 from 1\n")) fails :no_sections
+}
+
+test "a line of noise is refused, whatever its bytes" (noise: List<u8>) {
+  expect parse(concat(["1 easy 6x6 from 1\nx", noise])) fails :wrong_line(2, _)
+}
