@@ -1,7 +1,7 @@
-// Finds the puzzles of a batch that repeat an earlier one.
+// Finds the puzzles of a batch that repeat an earlier one, and those that a book can't both hold.
 part proofs/repeats
 
-import ./grid { Grid }
+import ./grid { Grid, Square }
 import ./puzzle { Puzzle }
 import ./rules
 import ./water { Filling }
@@ -87,6 +87,19 @@ pub fn Batch.add(edit self, made: Puzzle, number: Int) -> Repeat? {
   repeat
 }
 
+// Whether two grids have the same tanks, as they are or in a mirror.
+pub fn have_same_tanks(one: Grid, other: Grid) -> Bool {
+  one.size == other.size and (have_same_walls(one, other) or have_mirrored_walls(one, other))
+}
+
+fn have_same_walls(one: Grid, other: Grid) -> Bool {
+  one.squares.all(square => walls_at(one, square) == walls_at(other, square))
+}
+
+fn have_mirrored_walls(one: Grid, other: Grid) -> Bool {
+  one.squares.all(square => walls_at(one, square) == mirrored_walls_at(other, square))
+}
+
 // The number of the earliest of these puzzles that `later` has this likeness to.
 spec fn first_like(puzzles: [Numbered], likeness: Likeness, later: Puzzle) -> Int? {
   puzzles.first_where(each => is_like(likeness, each.puzzle, later))?.number
@@ -110,7 +123,6 @@ fn answer_of(filling: Filling) -> Answer {
   Answer { walls: walls_of(tanks), water: tanks.squares.map(square => filling.is_wet(square)) }
 }
 
-// In a mirror, a square's left wall is the one that was on the right of the square opposite it.
 fn mirrored_answer_of(filling: Filling) -> Answer {
   tanks = filling.grid
   opposites = tanks.squares.map(square => {
@@ -118,17 +130,25 @@ fn mirrored_answer_of(filling: Filling) -> Answer {
   })
 
   Answer {
-    walls: opposites.map(square => Walls {
-      above: tanks.has_wall_above(square.row, square.column),
-      left: tanks.has_wall_left_of(square.row, square.column + 1),
-    }),
+    walls: tanks.squares.map(square => mirrored_walls_at(tanks, square)),
     water: opposites.map(square => filling.is_wet(square)),
   }
 }
 
-fn walls_of(tanks: Grid) -> List<Walls> {
-  tanks.squares.map(square => Walls {
-    above: tanks.has_wall_above(square.row, square.column),
-    left: tanks.has_wall_left_of(square.row, square.column),
-  })
+fn walls_of(tanks: Grid) -> List<Walls> { tanks.squares.map(square => walls_at(tanks, square)) }
+
+fn walls_at(tanks: Grid, place: Square) -> Walls {
+  Walls {
+    above: tanks.has_wall_above(place.row, place.column),
+    left: tanks.has_wall_left_of(place.row, place.column),
+  }
+}
+
+// In a mirror, a square's left wall is the one that was on the right of the square opposite it.
+fn mirrored_walls_at(tanks: Grid, place: Square) -> Walls {
+  opposite = tanks.size - 1 - place.column
+  Walls {
+    above: tanks.has_wall_above(place.row, opposite),
+    left: tanks.has_wall_left_of(place.row, opposite + 1),
+  }
 }

@@ -1,5 +1,5 @@
 import ./grid { Line }
-import ./sketches { filling_of }
+import ./sketches { filling_of, grid_of }
 
 const rows: List<Line> = [:row(0), :row(1), :row(2)]
 const columns: List<Line> = [:column(0), :column(1), :column(2)]
@@ -86,4 +86,14 @@ test "the same answer wins over an earlier mirror image" {
   right = puzzle_of("aab AAb cBB")
   expect repeats_in([left, puzzle_of("abb aBB AAc", rows), right, puzzle_of("aab AAb cBB", rows)])
     == [none, (:same_answer, 1), (:mirror_image, 1), (:same_answer, 3)]
+}
+
+test "tanks are the same in a mirror, and however they're numbered" {
+  expect have_same_tanks(grid_of("aaa abb ccc"), grid_of(each("bbb bcc aaa", "aaa bba ccc")))
+}
+
+test "tanks aren't the same upside down, with a wall moved, or as a corner of a larger grid" {
+  one = grid_of("aaa abb ccc")
+  other = grid_of(each("ccc abb aaa", "ccc bba aaa", "aaa aab ccc", "aaad abbd cccd dddd"))
+  expect not have_same_tanks(one, other) and not have_same_tanks(other, one)
 }

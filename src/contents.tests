@@ -1,0 +1,21 @@
+fn seeds_for(text: Str) -> List<Int> { choose(plan.parse(text)).map(pick => pick.seed) }
+
+test "each section is in its own order, gentlest first" {
+  expect seeds_for("6 easy 6x6 from 1\n4 medium 8x8 from 1") == [5, 6, 2, 4, 3, 1, 4, 2, 3, 1]
+}
+
+test "it passes over tanks that were taken, whatever their water or grade, and in a mirror" {
+  set_time_limit(120s)
+  expect seeds_for("2 hard 5x5 from 2140").sorted() == [2140, 2142]
+  expect seeds_for("1 hard 5x5 from 3796\n1 hard 5x5 from 3797") == [3796, 3798]
+  expect seeds_for("1 easy 8x8 from 92\n1 medium 8x8 from 92") == [92, 93]
+}
+
+test "a number that was tried is passed over only at the same size and grade" {
+  expect seeds_for("1 easy 8x8 from 91\n1 easy 8x8 from 91") == [91, 92]
+  expect seeds_for("1 easy 8x8 from 91\n1 medium 8x8 from 91\n1 easy 5x5 from 91") == [91, 91, 91]
+}
+
+test "a later section can take numbers below those of an earlier one" {
+  expect seeds_for("1 easy 6x6 from 2\n2 easy 6x6 from 1") == [2, 3, 1]
+}
