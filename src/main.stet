@@ -1,8 +1,10 @@
 import cli
 import io
+import ./book { Book }
 import ./maker
 import ./picture
 import ./plain_text
+import ./plan
 import ./puzzle { Grade, Puzzle }
 import ./repeats { Batch }
 import ./shapes { Side }
@@ -20,11 +22,17 @@ data Options {
   answers: Bool,           // print each puzzle's answer too
   explain: Bool,           // print or save the steps that solve each puzzle
   out: cli.File?,          // save SVG puzzles and answer keys in this folder, instead of printing
+  book: cli.File?,         // make a whole book, from a file of lines like: 12 easy 6x6 from 100
 } where count - 1 <= Int.max_value() - (seed else 0), "--seed is too large for this --count"
 
 Options is cli.Cli {
-  grade as "--grade", count as "-n --count", out as "-o --out FOLDER"
+  grade as "--grade", count as "-n --count", out as "-o --out FOLDER", book as "--book PLAN"
 }
+
+// All that a command line with --book may have.
+data BookOptions { book: Text, out: Text? }
+
+BookOptions is cli.Cli { out as "-o --out" }
 
 // A seed that the program chooses is short enough to type again.
 const random_seeds = 1_000_000
@@ -82,6 +90,18 @@ fn save_file(folder: Path, name: Str, contents: Str) {
   io.write_stdout("{name}\n")
 }
 
+fn run_book(plan_file: Path) -> u8 {
+  // Options can't tell a default from the same value given, so the command line is read again.
+  _ = cli.parse<BookOptions>("tanks", Env.args().map(word => word[..])) catch e {
+    return cli.report(cli.invalid("tanks", "--book can't be used with {e.name}"))
+  }
+
+  plan_text = io.read(plan_file)
+  sections = plan.parse(plan_text) catch e { return io.report(2, "tanks: {e}") }
+  io.write_stdout(Book(sections).listing())
+  0
+}
+
 fn run_command_line() -> u8 {
   options = cli.read<Options>("tanks", prints_help: false) catch e {
     if e.reason is not :help { return cli.report(e) }
@@ -91,6 +111,7 @@ fn run_command_line() -> u8 {
     return 0
   }
 
+  if options.book is some(plan_file) { return run_book(plan_file.path()) }
   run(options)
   0
 }

@@ -3,6 +3,8 @@ import server/scenarios { CommandResult, read_file, run_command, start_command, 
 
 fn with_tool(scene: fn()) { scenarios.run(main, autostart: false, scene) }
 
+fn write_plan(text: Str) { write_file("plan.txt", text) }
+
 test "it prints the puzzle, and the answer only if it's asked to" with scenarios {
   made = maker.make(5, :hard, 3)
   question = "No. 3, 5 x 5, hard\n\n{plain_text.draw(made, with_water: false)}\n"
@@ -32,7 +34,7 @@ test "the help lists every option" with scenarios {
   with_tool(() => {
     help = run_command(each("--help", "-h"))
     expect help.exit_code == 0 and help.stderr == "" and help.stdout.starts_with("usage: tanks ")
-    for name in ["size", "grade", "seed", "count", "answers", "explain", "out"] {
+    for name in ["size", "grade", "seed", "count", "answers", "explain", "out", "book"] {
       expect help.stdout.contains(" --{name} ")
     }
   })
@@ -481,5 +483,123 @@ test "a number that once made too much water is within 40 to 60 percent" with sc
     key = read_file("book/{stem}-answer.svg") else panic("the key was saved")
     pools = key.cut_text("<g id=\"water\"").1 else panic("a key has water")
     expect pools.cut_text("</g>").0.count("<rect") == printed.stdout.count("~~~")
+  })
+}
+
+test "a book lists its puzzles, gentlest first in each section" with scenarios {
+  set_time_limit(120s)
+  listing = """
+    Puzzle 1: easy 6x6 No. 5, page 1, answer on page 5
+    Puzzle 2: easy 6x6 No. 6, page 1, answer on page 5
+    Puzzle 3: easy 6x6 No. 2, page 1, answer on page 5
+    Puzzle 4: easy 6x6 No. 4, page 1, answer on page 5
+    Puzzle 5: easy 6x6 No. 3, page 2, answer on page 5
+    Puzzle 6: easy 6x6 No. 1, page 2, answer on page 5
+    Puzzle 7: medium 8x8 No. 4, page 3, answer on page 6
+    Puzzle 8: medium 8x8 No. 2, page 3, answer on page 6
+    Puzzle 9: medium 8x8 No. 3, page 3, answer on page 6
+    Puzzle 10: medium 8x8 No. 1, page 3, answer on page 6
+    Puzzle 11: hard 10x10 No. 6, page 4, answer on page 7
+    Puzzle 12: hard 10x10 No. 7, page 4, answer on page 7
+    Puzzle 13: hard 10x10 No. 5, page 4, answer on page 7
+
+    """
+
+  with_tool(() => {
+    write_plan(
+      "# A first book\n6 easy 6x6 from 1\n\n  4  medium\t8x8 from 1\r\n3 hard 10x10 from 5"
+    )
+    expect run_command("--book plan.txt") == CommandResult { stdout: listing }
+  })
+}
+
+test "a book passes over the same tanks and their mirror image, in any section" with scenarios {
+  set_time_limit(120s)
+  listing = """
+    Puzzle 1: hard 5x5 No. 4254, page 1, answer on page 6
+    Puzzle 2: hard 5x5 No. 4281, page 2, answer on page 7
+    Puzzle 3: hard 5x5 No. 4279, page 2, answer on page 7
+    Puzzle 4: hard 5x5 No. 4283, page 2, answer on page 7
+    Puzzle 5: hard 5x5 No. 4284, page 2, answer on page 7
+    Puzzle 6: hard 5x5 No. 2140, page 3, answer on page 8
+    Puzzle 7: hard 5x5 No. 2142, page 3, answer on page 8
+    Puzzle 8: hard 5x5 No. 81, page 4, answer on page 9
+    Puzzle 9: hard 5x5 No. 103, page 5, answer on page 10
+
+    """
+
+  with_tool(() => {
+    write_plan("""
+      1 hard 5x5 from 4254
+      4 hard 5x5 from 4279
+      2 hard 5x5 from 2140
+      1 hard 5x5 from 81
+      1 hard 5x5 from 102
+
+      """)
+    expect run_command("--book plan.txt") == CommandResult { stdout: listing }
+  })
+}
+
+test "a book passes over the same tanks at another grade" with scenarios {
+  set_time_limit(120s)
+  listing = """
+    Puzzle 1: easy 8x8 No. 92, page 1, answer on page 4
+    Puzzle 2: easy 8x8 No. 91, page 1, answer on page 4
+    Puzzle 3: medium 8x8 No. 91, page 2, answer on page 5
+    Puzzle 4: medium 8x8 No. 93, page 2, answer on page 5
+    Puzzle 5: easy 8x8 No. 94, page 3, answer on page 6
+    Puzzle 6: easy 8x8 No. 93, page 3, answer on page 6
+
+    """
+
+  with_tool(() => {
+    write_plan("2 easy 8x8 from 91\n2 medium 8x8 from 91\n2 easy 8x8 from 91\n")
+    expect run_command("--book plan.txt") == CommandResult { stdout: listing }
+  })
+}
+
+test "--book refuses other options, even at their defaults, before it reads a plan" with scenarios {
+  option =
+    each("--size 8", "--grade medium", "--seed 1", "--count 1", "-n 1", "--answers", "--explain")
+  stderr = "tanks: --book can't be used with {option.cut(' ').0} (see --help)\n"
+  refused = CommandResult { exit_code: 2, stderr }
+  with_tool(() => {
+    expect run_command("{option} --book plan.txt -o book") == refused
+    write_plan("1 easy 8x8 from 1\n")
+    expect run_command("--book plan.txt {option}") == refused
+  })
+}
+
+test "--book with --help prints the help" with scenarios {
+  with_tool(() => {
+    expect run_command("--book plan.txt --help") == run_command("--help")
+  })
+}
+
+test "a plan that can't be read exits with 1" with scenarios {
+  with_tool(() => {
+    expect run_command("--book plan.txt")
+      == CommandResult { exit_code: 1, stderr: "tanks: \"plan.txt\": no such file or folder\n" }
+  })
+}
+
+test "a wrong plan exits with 2, before any puzzle is made" with scenarios {
+  (text, reason) = each(
+    (
+      "# Sizes\n4 easy 6x6 from 1\n\n4 medium 6x7 from 1\n0 hard 8x8 from 1\n",
+      "line 4 of the plan: the size has to be a square, from 5x5 to 30x30",
+    ),
+    (
+      "399 hard 30x30 from 1\n1 easy 5x5 from 1\n1 easy 5x5 from 1\n",
+      "line 3 of the plan: this takes the book over 400 puzzles",
+    ),
+    ("# Nothing yet\n", "the plan has no sections"),
+  )
+
+  with_tool(() => {
+    write_plan(text)
+    expect run_command("--book plan.txt --out book")
+      == CommandResult { exit_code: 2, stderr: "tanks: {reason}\n" }
   })
 }
