@@ -8,6 +8,9 @@ pub data Entry { number: Int, pick: Pick, page: Int, answer_page: Int }
 
 pub type Book { pub readonly entries: List<Entry> }
 
+// A page has at least one entry, and they're all from one section.
+pub data Page { number: Int, sheet: Sheet, entries: List<Entry> }
+
 // How many grids go across a page, and how many down it.
 pub data Layout { columns: Size, rows: Size }
 
@@ -44,6 +47,17 @@ fn paginate(picks: [Pick], sheet: Sheet, pages_before: Int) -> List<Int> {
   }
 
   pages
+}
+
+pub fn Book.page_count(self) -> Int { @entries.last()?.answer_page else 0 }
+
+pub fn Book.page(self, number: Int) -> Page {
+  require 1 <= number <= @page_count()
+
+  puzzles = @entries.filter(entry => entry.page == number)
+  if not puzzles.is_empty() { return Page { number, sheet: :question, entries: puzzles } }
+  keys = @entries.filter(entry => entry.answer_page == number)
+  Page { number, sheet: :answer_key, entries: keys }
 }
 
 // A line for each puzzle, which tells the editor its seed.

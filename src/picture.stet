@@ -7,19 +7,19 @@ import ./water { Filling }
 pub type Sheet = question | answer_key
 
 // The page has the proportions of A4, and these lengths are in its units.
-const page_width = 840
+pub const page_width = 840
 const page_height = 1188
 const margin = 70
 const board_room = 700
 const board_top = 230
 
 const ink = "#1c2733"
-const faint_ink = "#5b6875"
+pub const faint_ink = "#5b6875"
 const pale_blue = "#8fcdf5"
 const deep_blue = "#1670c0"
 
 // Where the grid is on the page. `unit` is the side of one square.
-data Frame { left: Int, top: Int, unit: Int }
+pub data Frame { left: Int, top: Int, unit: Int }
 
 // The totals take up about one more square, above and to the left.
 fn Frame.new(size: Size) -> Frame {
@@ -31,22 +31,27 @@ fn Frame.x(self, column: Int) -> Int { @left + column * @unit }
 fn Frame.y(self, row: Int) -> Int { @top + row * @unit }
 
 pub fn draw(shown: Puzzle, number: Int, sheet: Sheet) -> Text {
-  tanks = shown.answer.grid
-  frame = Frame(tanks.size)
-  (name, water): (Str, Html) = match sheet {
-    :question => ("No. {number}", "")
-    :answer_key => ("Answer to No. {number}", draw_water(shown.answer, frame))
+  size = shown.answer.grid.size
+  name = match sheet {
+    :question => "No. {number}"
+    :answer_key => "Answer to No. {number}"
   }
 
+  body: Html = """
+    {draw_heading("{name} · {size} × {size}", shown.grade)}
+    {draw_board(shown, sheet, Frame(size))}
+    {draw_rules(shown)}
+    """
+
+  draw_page(name, body)
+}
+
+pub fn draw_page(name: Str, body: Html) -> Text {
   page: Html = """
     <svg xmlns="http://www.w3.org/2000/svg" width="210mm" height="297mm" viewBox="0 0 {page_width} {page_height}" font-family="Helvetica, Arial, sans-serif" fill="{ink}">
     <title>Fill the Crooked Tanks: {name}</title>
     <rect width="{page_width}" height="{page_height}" fill="white"/>
-    {draw_heading("{name} · {tanks.size} × {tanks.size}", shown.grade)}
-    {water}
-    {draw_grid(tanks, frame)}
-    {draw_totals(shown, frame)}
-    {draw_rules(shown)}
+    {body}
     </svg>
 
     """
@@ -54,8 +59,22 @@ pub fn draw(shown: Puzzle, number: Int, sheet: Sheet) -> Text {
   page.xml()
 }
 
+// Boards that share a page each need their own `id_suffix`.
+pub fn draw_board(shown: Puzzle, sheet: Sheet, frame: Frame, id_suffix: Str = "") -> Html {
+  water: Html = match sheet {
+    :question => ""
+    :answer_key => draw_water(shown.answer, frame, id_suffix)
+  }
+
+  """
+    {water}
+    {draw_grid(shown.answer.grid, frame, id_suffix)}
+    {draw_totals(shown, frame, id_suffix)}
+    """
+}
+
 // The grade is shown as one to three drops.
-fn draw_heading(subtitle: Str, grade: Grade) -> Html {
+pub fn draw_heading(subtitle: Str, grade: Grade) -> Html {
   right = page_width - margin
   drops: List<Html> = Grade.all.map(each_grade => {
     x = right - 11 - 30 * (Grade.all.size - 1 - Int(each_grade))
@@ -73,7 +92,7 @@ fn draw_heading(subtitle: Str, grade: Grade) -> Html {
     """
 }
 
-fn draw_water(answer: Filling, frame: Frame) -> Html {
+fn draw_water(answer: Filling, frame: Frame, id_suffix: Str = "") -> Html {
   var pools = List<Html>(), ripples = ""
   for square in answer.grid.squares {
     if not answer.is_wet(square) { continue }
@@ -88,7 +107,7 @@ fn draw_water(answer: Filling, frame: Frame) -> Html {
   }
 
   """
-    <g id="water" fill="{pale_blue}" shape-rendering="crispEdges">{pools}</g>
+    <g id="water{id_suffix}" fill="{pale_blue}" shape-rendering="crispEdges">{pools}</g>
     <path d="{ripples}" fill="none" stroke="{deep_blue}" stroke-width="{1 + frame.unit / 40}"/>
     """
 }
@@ -97,7 +116,7 @@ fn is_at_surface(answer: Filling, wet: Square) -> Bool {
   not answer.grid.squares_of(wet.tank).any(other => other.row < wet.row and answer.is_wet(other))
 }
 
-fn draw_grid(tanks: Grid, frame: Frame) -> Html {
+fn draw_grid(tanks: Grid, frame: Frame, id_suffix: Str) -> Html {
   var thin = "", walls = ""
   for row in 0..=tanks.size {
     for column in 0..=tanks.size {
@@ -116,12 +135,12 @@ fn draw_grid(tanks: Grid, frame: Frame) -> Html {
 
   """
     <path d="{thin}" fill="none" stroke="{ink}" stroke-opacity="0.3"/>
-    <path id="walls" d="{walls}" fill="none" stroke="{ink}" stroke-width="{2 + frame.unit / 18}" stroke-linecap="round"/>
+    <path id="walls{id_suffix}" d="{walls}" fill="none" stroke="{ink}" stroke-width="{2 + frame.unit / 18}" stroke-linecap="round"/>
     """
 }
 
-fn draw_totals(shown: Puzzle, frame: Frame) -> Html {
-  font_size = min(frame.unit * 3 / 5, 40)
+fn draw_totals(shown: Puzzle, frame: Frame, id_suffix: Str = "") -> Html {
+  font_size = (frame.unit * 3 / 5).clamp(7, 40)
   gap = font_size * 9 / 10
   totals: List<Html> = shown.clues.map(clue => {
     (x, y) = match clue.line {
@@ -135,11 +154,11 @@ fn draw_totals(shown: Puzzle, frame: Frame) -> Html {
   })
 
   """
-    <g id="totals" font-size="{font_size}" font-weight="bold" text-anchor="middle">{totals}</g>
+    <g id="totals{id_suffix}" font-size="{font_size}" font-weight="bold" text-anchor="middle">{totals}</g>
     """
 }
 
-fn draw_rules(shown: Puzzle) -> Html {
+pub fn draw_rules(shown: Puzzle, font_size: Int = 18) -> Html {
   var rules: List<Str> = [
     "Shade the squares that hold water. The thick walls are the tanks, and each may be",
     "empty, full or anything between. Water stands level: if a square is wet, so is every",
@@ -159,6 +178,6 @@ fn draw_rules(shown: Puzzle) -> Html {
   }
 
   """
-    <g font-size="18" fill="{faint_ink}">{lines}</g>
+    <g font-size="{font_size}" fill="{faint_ink}">{lines}</g>
     """
 }
