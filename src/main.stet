@@ -1,10 +1,11 @@
 import cli
 import io
-import ./book { Book }
+import ./book { Book, Page }
+import ./book_picture
 import ./maker
 import ./picture
 import ./plain_text
-import ./plan
+import ./plan { Section }
 import ./puzzle { Grade, Puzzle }
 import ./repeats { Batch }
 import ./shapes { Side }
@@ -90,7 +91,7 @@ fn save_file(folder: Path, name: Str, contents: Str) {
   io.write_stdout("{name}\n")
 }
 
-fn run_book(plan_file: Path) -> u8 {
+fn run_book(plan_file: Path, out: Path?) -> u8 {
   // Options can't tell a default from the same value given, so the command line is read again.
   _ = cli.parse<BookOptions>("tanks", Env.args().map(word => word[..])) catch e {
     return cli.report(cli.invalid("tanks", "--book can't be used with {e.name}"))
@@ -98,8 +99,41 @@ fn run_book(plan_file: Path) -> u8 {
 
   plan_text = io.read(plan_file)
   sections = plan.parse(plan_text) catch e { return io.report(2, "tanks: {e}") }
-  io.write_stdout(Book(sections).listing())
+  made = if out is some(folder) {
+    make_book_in(folder, sections) catch FolderInUse { page_name } {
+      return io.report(1, "tanks: the folder already holds {page_name}, and two books mustn't mix")
+    }
+  } else {
+    Book(sections)
+  }
+
+  io.write_stdout(made.listing())
   0
+}
+
+type FolderInUse { page_name: Text }
+
+// A book can take minutes to make, so the folder is checked first. The lock keeps another run's
+// book out of it meanwhile.
+fn make_book_in(folder: Path, sections: [Section]) -> Book {
+  io.make_folders(folder)
+  _lock = io.lock("{folder}/")
+  if io.list_names(folder).first_where(name => name.starts_with("page-")) is some(page_name) {
+    fail FolderInUse { page_name }
+  }
+
+  made = Book(sections)
+  save_book(made, folder)
+  made
+}
+
+// The keys are at the back, so saving backward never leaves a puzzle without its key.
+fn save_book(made: Book, folder: Path) {
+  for number in reverse 1..made.page_count() + 1 { save_page(made.page(number), folder) }
+}
+
+fn save_page(page: Page, folder: Path) {
+  io.save_new("{folder}/page-{page.number.zero_pad(3)}.svg", book_picture.draw(page))
 }
 
 fn run_command_line() -> u8 {
@@ -111,7 +145,7 @@ fn run_command_line() -> u8 {
     return 0
   }
 
-  if options.book is some(plan_file) { return run_book(plan_file.path()) }
+  if options.book is some(plan_file) { return run_book(plan_file.path(), options.out?.path()) }
   run(options)
   0
 }

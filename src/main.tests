@@ -5,6 +5,13 @@ fn with_tool(scene: fn()) { scenarios.run(main, autostart: false, scene) }
 
 fn write_plan(text: Str) { write_file("plan.txt", text) }
 
+fn read_page(number: Int) -> Text? { read_file("book/page-{number.zero_pad(3)}.svg") }
+
+fn pages_for(plan_text: Str) -> List<Text> {
+  made = Book(plan.parse(plan_text))
+  List.filled_by(made.page_count(), index => book_picture.draw(made.page(index + 1)))
+}
+
 test "it prints the puzzle, and the answer only if it's asked to" with scenarios {
   made = maker.make(5, :hard, 3)
   question = "No. 3, 5 x 5, hard\n\n{plain_text.draw(made, with_water: false)}\n"
@@ -601,5 +608,104 @@ test "a wrong plan exits with 2, before any puzzle is made" with scenarios {
     write_plan(text)
     expect run_command("--book plan.txt --out book")
       == CommandResult { exit_code: 2, stderr: "tanks: {reason}\n" }
+    expect read_page(1) is none
+
+    write_file("book/page-001.svg", "another book")
+    expect run_command("--book plan.txt --out book").exit_code == 2
+  })
+}
+
+test "a book is saved beside other files, and a second one is refused" with scenarios {
+  set_time_limit(120s)
+  plan_text = "13 easy 10x10 from 0\n5 medium 11x11 from 999999999\n1 easy 30x30 from 7\n"
+  listing = """
+    Puzzle 1: easy 10x10 No. 11, page 1, answer on page 11
+    Puzzle 2: easy 10x10 No. 3, page 1, answer on page 11
+    Puzzle 3: easy 10x10 No. 12, page 1, answer on page 11
+    Puzzle 4: easy 10x10 No. 10, page 1, answer on page 11
+    Puzzle 5: easy 10x10 No. 6, page 2, answer on page 11
+    Puzzle 6: easy 10x10 No. 2, page 2, answer on page 11
+    Puzzle 7: easy 10x10 No. 1, page 2, answer on page 11
+    Puzzle 8: easy 10x10 No. 8, page 2, answer on page 11
+    Puzzle 9: easy 10x10 No. 4, page 3, answer on page 11
+    Puzzle 10: easy 10x10 No. 5, page 3, answer on page 11
+    Puzzle 11: easy 10x10 No. 7, page 3, answer on page 11
+    Puzzle 12: easy 10x10 No. 0, page 3, answer on page 11
+    Puzzle 13: easy 10x10 No. 9, page 4, answer on page 12
+    Puzzle 14: medium 11x11 No. 1000000003, page 5, answer on page 13
+    Puzzle 15: medium 11x11 No. 1000000001, page 6, answer on page 13
+    Puzzle 16: medium 11x11 No. 999999999, page 7, answer on page 13
+    Puzzle 17: medium 11x11 No. 1000000000, page 8, answer on page 13
+    Puzzle 18: medium 11x11 No. 1000000002, page 9, answer on page 14
+    Puzzle 19: easy 30x30 No. 7, page 10, answer on page 15
+
+    """
+
+  pages = pages_for(plan_text)
+  with_tool(() => {
+    write_plan(plan_text)
+    write_file("book/cover.txt", "Tanks, volume 1\n")
+    expect run_command("--book plan.txt --out book") == CommandResult { stdout: listing }
+    expect run_command("--book plan.txt --out book") == CommandResult {
+      exit_code: 1,
+      stderr: "tanks: the folder already holds page-001.svg, and two books mustn't mix\n",
+    }
+
+    expect pages.size == 15 and read_page(0) is none and read_page(16) is none
+    for index, page in pages { expect read_page(index + 1) == page }
+    expect read_file("book/cover.txt") == "Tanks, volume 1\n"
+  })
+}
+
+test "any name that begins with page- keeps a book out, before it's made" with scenarios {
+  path = each("page-", "page-999.svg", "page-notes.txt", "page-proofs/one.svg")
+  with_tool(() => {
+    write_plan("400 hard 30x30 from 1")
+    write_file("book/{path}", "older")
+    refused = run_command("--book plan.txt -o book")
+    expect refused.exit_code == 1 and refused.stdout == ""
+    expect refused.stderr.contains(path.cut('/').0)
+    expect read_file("book/{path}") == "older" and read_page(1) is none
+  })
+}
+
+test "other names don't keep a book out" with scenarios {
+  path = each("pages.txt", "title-page-1.svg", "old/page-001.svg")
+  with_tool(() => {
+    write_plan("1 easy 5x5 from 1")
+    write_file("book/{path}", "older")
+    expect run_command("--book plan.txt -o book").exit_code == 0
+    expect read_file("book/{path}") == "older" and read_page(1) is not none
+  })
+}
+
+test "whatever fails, a saved page is whole, and its puzzles have their keys" with scenarios {
+  set_time_limit(120s)
+  plan_text = "1 easy 5x5 from 1\n1 easy 6x6 from 1"
+  pages = pages_for(plan_text)
+  with_tool(() => {
+    write_plan(plan_text)
+    ended = simulate(() => run_command("--book plan.txt --out book"))
+    for index, page in pages {
+      if read_page(index + 1) is some(saved) { expect saved == page }
+    }
+
+    for (page, answer_page) in [(1, 3), (2, 4)] {
+      if read_page(page) is not none { expect read_page(answer_page) is not none }
+    }
+
+    if ended.exit_code == 0 or ended.stdout != "" {
+      for index, page in pages { expect read_page(index + 1) == page }
+    }
+  })
+}
+
+// These books have different lengths, so the first page that each saves has another name.
+test "two books that are saved in one folder at the same time don't mix" with scenarios {
+  set_time_limit(120s)
+  with_tool(() => {
+    write_file("short.txt", "1 easy 5x5 from 1")
+    write_file("long.txt", "1 easy 5x5 from 2\n1 easy 5x5 from 3")
+    scenarios.check_concurrent("--book short.txt --out book", "--book long.txt --out book")
   })
 }

@@ -3,7 +3,11 @@
 import os
 import subprocess
 
-COMMANDS = ["--seed 1", "--seed 1 --answers --explain", "--seed 1 --out book", "--help", "-h"]
+COMMANDS = ["--seed 1", "--seed 1 --answers --explain", "--seed 1 --out book", "--help", "-h",
+            "--book plan.txt"]
+
+with open("plan.txt", "w") as plan:
+    plan.write("2 easy 6x6 from 1\n")
 
 
 def full_disk():
