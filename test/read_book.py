@@ -1,0 +1,146 @@
+#!/usr/bin/env python3
+"""Works out a book of 400 from puzzles that are made alone, and reads every page back."""
+import functools
+import itertools
+import os
+import subprocess
+import xml.etree.ElementTree as xml
+from collections import namedtuple
+
+import reader
+from svg_reader import HIDDEN_RULE, RULES, read_group, read_page, surfaces
+
+# Every size is here. Hard 5 x 5 repeats the most, and the sections overlap on purpose.
+PLAN = [(90, "hard", 5, 1), (24, "hard", 5, 80), (5, "hard", 5, 3794), (25, "medium", 8, 80),
+        (25, "easy", 8, 80), (13, "hard", 10, 1), (13, "easy", 6, 1), (13, "medium", 7, 1),
+        (13, "hard", 9, 999999995), (5, "hard", 11, 1), (2, "medium", 30, 1),
+        *((4, "easy", size, 1) for size in range(12, 31)), (96, "easy", 5, 0)]
+OWN_STEP = {"easy": "[width]", "medium": "[depth]", "hard": "[combination]"}
+
+Single = namedtuple("Single", "own_steps all_steps seed question key")
+
+
+def run(options):
+    ended = subprocess.run([os.environ["PROGRAM"], *options.split()],
+                           capture_output=True, text=True, check=True)
+    assert not ended.stderr, ended.stderr
+    return ended.stdout
+
+
+@functools.cache
+def make_alone(grade, size, seed):
+    run(f"--size {size} --grade {grade} --seed {seed} --explain --out alone")
+    stem = f"alone/{grade}-{size}x{size}-{seed}"
+    with open(f"{stem}-steps.txt") as file:
+        steps = [line.split()[1] for line in file if line[0].isdigit()]
+    boards = (read_page(f"{stem}{ending}.svg").board for ending in ("", "-answer"))
+    return Single(steps.count(OWN_STEP[grade]), len(steps), seed, *boards)
+
+
+def choose():
+    """Returns each section's puzzles, in order."""
+    taken, sections, passed_over = set(), [], set()
+    for count, grade, size, first in PLAN:
+        section, seeds = [], itertools.count(first)
+        while len(section) < count:
+            single = make_alone(grade, size, next(seeds))
+            tanks = frozenset(single.key.tanks)
+            mirrored = frozenset(frozenset((r, size - 1 - c) for r, c in tank) for tank in tanks)
+            if tanks in taken or mirrored in taken:
+                passed_over.add("same" if tanks in taken else "mirrored")
+            else:
+                taken.add(tanks)
+                section.append(single)
+        sections.append(sorted(section, key=lambda single: single[:3]))
+    assert passed_over == {"same", "mirrored"}, "a kind of repeat wasn't tried"
+    return sections
+
+
+def paginate(small, large):
+    """Returns the numbers of the puzzles on each page."""
+    pages, first = [], 1
+    for count, _, size, _ in PLAN:
+        numbers, step = range(first, first + count), small if size <= 10 else large
+        pages += [numbers[at:at + step] for at in range(0, count, step)]
+        first += count
+    return pages
+
+
+def text_boxes(element, style):
+    """Estimates where each text is, from Helvetica's digits, which are wider than its mean."""
+    style = {**style, **element.attrib}
+    if element.tag.endswith("}text"):
+        size, x, y = (float(style[name]) for name in ("font-size", "x", "y"))
+        width = len(element.text) * size * (0.56 if len(element.text) < 40 else 0.5)
+        left = x - width * {"start": 0, "middle": 0.5, "end": 1}[style.get("text-anchor", "start")]
+        yield left, y - 0.75 * size, left + width, y + 0.2 * size
+    for child in element:
+        yield from text_boxes(child, style)
+
+
+def check_spacing(root, drawn):
+    assert [root.get(name) for name in ("width", "height", "viewBox")] == [
+        "210mm", "297mm", "0 0 840 1188"], "the page isn't A4, at four units to a millimetre"
+    boxes = list(text_boxes(root, {}))
+    for each in drawn:
+        side, wall = each.unit * each.board.size, 1 + each.unit / 36
+        boxes.append((each.left - wall, each.top - wall,
+                      each.left + side + wall, each.top + side + wall))
+    for left, top, right, bottom in boxes:
+        assert 40 <= left and right <= 800 and 40 <= top and bottom <= 1148, "too near the edge"
+    for a, b in itertools.combinations(boxes, 2):
+        assert a[2] <= b[0] or b[2] <= a[0] or a[3] <= b[1] or b[3] <= a[1], f"{a} overlaps {b}"
+    places = [(each.top, each.left) for each in drawn]
+    assert places == sorted(places), "the grids aren't in reading order"
+
+
+def check_page(page, numbers, is_key):
+    root = xml.parse(f"book/page-{page:03}.svg").getroot()
+    groups = [group for group in root if group.get("id", "").startswith("puzzle-")]
+    assert len(groups) == len(numbers), "the page has the wrong number of grids"
+    grade, size, _ = puzzles[numbers[0]]
+    drawn = [read_group(group, f"-{number}") for group, number in zip(groups, numbers)]
+    for number, shown in zip(numbers, drawn):
+        single = puzzles[number][2]
+        assert shown.board == (single.key if is_key else single.question), "a grid is wrong"
+        assert shown.ripples == surfaces(shown.board), "the ripples aren't at the water's level"
+        labels = ([f"Answer to Puzzle {number}"] if is_key
+                  else [f"Puzzle {number}", f"Answer on page {key_page[number]}"])
+        assert shown.words[:len(labels)] == labels, "a label is wrong"
+        assert len(shown.words) == len(labels) + len(shown.board.totals), "a grid has other words"
+        assert shown.unit == units.setdefault((size, is_key), shown.unit), "a grid is resized"
+        assert is_key or shown.unit >= 22, "the squares are under 5.5 mm"
+    check_spacing(root, drawn)
+
+    # These are all the other words, so none is a seed.
+    others = [part for part in root if part not in groups]
+    words = [text for part in others for text in part.itertext() if text.strip()]
+    rules = [] if is_key else [RULES if grade == "easy" else RULES + HIDDEN_RULE]
+    assert " ".join(words) == " ".join([
+        f"Fill the Crooked Tanks: page {page}", "Fill the Crooked Tanks",
+        f"{'Answers' if is_key else 'Puzzles'} · {size} × {size}", grade, *rules, f"Page {page}"])
+    drops = [drop.get("fill") != "none" for part in others for drop in part.iterfind("{*}path")]
+    assert drops == [at <= reader.GRADES.index(grade) for at in range(3)], "the drops are wrong"
+
+
+with open("plan.txt", "w") as plan:
+    plan.writelines(f"{n} {grade} {size}x{size} from {first}\n" for n, grade, size, first in PLAN)
+listing = run("--book plan.txt --out book")
+
+puzzles = dict(enumerate(((grade, size, single) for (_, grade, size, _), section
+                          in zip(PLAN, choose()) for single in section), 1))
+assert len(puzzles) == 400
+front, back = paginate(4, 1), paginate(12, 4)
+own_page = {number: page for page, numbers in enumerate(front, 1) for number in numbers}
+key_page = {n: page for page, numbers in enumerate(back, len(front) + 1) for n in numbers}
+assert listing == "".join(
+    f"Puzzle {number}: {grade} {size}x{size} No. {single.seed}, page {own_page[number]},"
+    f" answer on page {key_page[number]}\n" for number, (grade, size, single) in puzzles.items())
+assert sorted(os.listdir("book")) == [f"page-{at + 1:03}.svg" for at in range(len(front + back))]
+
+units = {}
+for page, numbers in enumerate(front + back, 1):
+    try:
+        check_page(page, numbers, is_key=page > len(front))
+    except AssertionError as error:
+        raise SystemExit(f"page {page}: {error!r}")
