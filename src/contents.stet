@@ -4,6 +4,7 @@ import ./maker
 import ./plan { Section }
 import ./puzzle { Grade, Puzzle }
 import ./repeats
+import ./rules
 
 // `section` is a position in the plan.
 pub data Pick { section: Size, seed: Int, puzzle: Puzzle }
@@ -15,22 +16,51 @@ data Recipe { size: Size, grade: Grade, seed: Int }
 
 // Returns the puzzles in the book's order.
 pub fn choose(sections: [Section]) -> List<Pick> {
+  claim has_no_tanks_twice(result)
+  claim every pick in result { is_from_plan(pick, sections) }
+  claim every index, section in sections {
+    result.count(pick => pick.section == index) == section.count
+  }
+
+  claim every at in 1..result.size { is_in_order(result[at - 1], result[at]) }
+
   var picks = fill_sections(sections)
-  picks.sort_by(pick => (pick.section, key_steps(pick.puzzle), pick.puzzle.steps.size, pick.seed))
+  picks.sort_by(pick => (pick.section, key_steps(pick), pick.puzzle.steps.size, pick.seed))
   picks
 }
 
 // Counts the steps of the grade's own kind.
-fn key_steps(made: Puzzle) -> Int {
-  made.steps.count(step => step.technique == made.grade.hardest)
+fn key_steps(pick: Pick) -> Int {
+  claim result == own_steps(pick)
+
+  pick.puzzle.steps.count(step => step.technique == pick.puzzle.grade.hardest)
 }
 
 // Returns the puzzles in the order that they were taken.
 fn fill_sections(sections: [Section]) -> List<Pick> {
+  claim has_no_tanks_twice(result)
+  claim every pick in result { is_from_plan(pick, sections) }
+  claim every index, section in sections {
+    result.count(pick => pick.section == index) == section.count
+  }
+
   var picks = List<Pick>(), tried = Set<Recipe>()
   for index, section in sections {
+    invariant has_no_tanks_twice(picks)
+    invariant every pick in picks { pick.section < index and is_from_plan(pick, sections) }
+    invariant every done in 0..index {
+      picks.count(pick => pick.section == done) == sections[done].count
+    }
+
     var seed: Int = section.first_seed, wanted: Int = section.count
     while wanted > 0 {
+      invariant has_no_tanks_twice(picks) and seed >= section.first_seed and wanted >= 0
+      invariant every pick in picks { pick.section <= index and is_from_plan(pick, sections) }
+      invariant picks.count(pick => pick.section == index) == section.count - wanted
+      invariant every done in 0..index {
+        picks.count(pick => pick.section == done) == sections[done].count
+      }
+
       // A puzzle that was tried before would be passed over now. If it were made again to see that,
       // sections that start from one number would each make all the puzzles of those before them.
       recipe = Recipe { size: section.size, grade: section.grade, seed }
@@ -48,4 +78,39 @@ fn fill_sections(sections: [Section]) -> List<Pick> {
   }
 
   picks
+}
+
+pub spec fn has_no_tanks_twice(picks: [Pick]) -> Bool {
+  every later in 0..picks.size {
+    every earlier in 0..later { looks_new(picks[earlier].tanks(), picks[later].tanks()) }
+  }
+}
+
+pub spec fn looks_new(one: Grid, other: Grid) -> Bool {
+  not rules.copies_tanks(one, other, false) and not rules.copies_tanks(one, other, true)
+}
+
+// It's the puzzle that its section's size and grade make with its seed.
+pub spec fn is_from_plan(pick: Pick, sections: [Section]) -> Bool {
+  sections.get(pick.section) is some(section)
+    and pick.seed >= section.first_seed
+    and pick.puzzle == maker.make(section.size, section.grade, pick.seed)
+}
+
+pub spec fn is_in_order(one: Pick, next: Pick) -> Bool {
+  if one.section != next.section { return one.section < next.section }
+  if own_steps(one) != own_steps(next) { return own_steps(one) < own_steps(next) }
+  if one.puzzle.steps.size != next.puzzle.steps.size {
+    return one.puzzle.steps.size < next.puzzle.steps.size
+  }
+
+  one.seed <= next.seed
+}
+
+pub spec fn own_steps(pick: Pick) -> Int {
+  match pick.puzzle.grade {
+    :easy => pick.puzzle.steps.count(step => step.technique == :width)
+    :medium => pick.puzzle.steps.count(step => step.technique == :depth)
+    :hard => pick.puzzle.steps.count(step => step.technique == :combination)
+  }
 }

@@ -89,6 +89,9 @@ pub fn Batch.add(edit self, made: Puzzle, number: Int) -> Repeat? {
 
 // Whether two grids have the same tanks, as they are or in a mirror.
 pub fn have_same_tanks(one: Grid, other: Grid) -> Bool {
+  claim result == (rules.has_same_walls(one, other) or rules.has_mirrored_walls(one, other))
+  claim if rules.copies_tanks(one, other, false) or rules.copies_tanks(one, other, true) { result }
+
   one.size == other.size and (have_same_walls(one, other) or have_mirrored_walls(one, other))
 }
 

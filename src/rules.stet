@@ -176,3 +176,28 @@ pub spec fn gives_away(one: Filling, other: Filling, is_mirrored: Bool) -> Bool 
     }
   }
 }
+
+// Flipping `other` from left to right gives the walls of `one`.
+pub spec fn has_mirrored_walls(one: Grid, other: Grid) -> Bool {
+  one.size == other.size and every a in one.squares {
+    one.has_wall_above(a.row, a.column) == other.has_wall_above(a.row, one.size - 1 - a.column)
+      and one.has_wall_left_of(a.row, a.column)
+        == other.has_wall_left_of(a.row, one.size - a.column)
+  }
+}
+
+// A reader would see the same tanks twice: the same squares share a tank, whatever its number. This
+// doesn't rest on how walls are found.
+pub spec fn copies_tanks(one: Grid, other: Grid, is_mirrored: Bool) -> Bool {
+  other.size == one.size and every a in one.squares {
+    every b in other.squares {
+      if lands_on(a, b, one.size, is_mirrored) {
+        every c in one.squares {
+          every d in other.squares {
+            if lands_on(c, d, one.size, is_mirrored) { (a.tank == c.tank) == (b.tank == d.tank) }
+          }
+        }
+      }
+    }
+  }
+}
