@@ -1,10 +1,13 @@
 // Chooses the puzzles of a book, and puts them in order.
+part proofs/contents
+
 import ./grid { Grid }
 import ./maker
 import ./plan { Section }
 import ./puzzle { Grade, Puzzle }
 import ./repeats
 import ./rules
+import ./shapes { Side }
 
 // `section` is a position in the plan.
 pub data Pick { section: Size, seed: Int, puzzle: Puzzle }
@@ -12,11 +15,12 @@ pub data Pick { section: Size, seed: Int, puzzle: Puzzle }
 pub fn Pick.tanks(self) -> read Grid { @puzzle.answer.grid }
 
 // All that a puzzle depends on.
-data Recipe { size: Size, grade: Grade, seed: Int }
+pub data Recipe { size: Side, grade: Grade, seed: Int }
 
 // Returns the puzzles in the book's order.
 pub fn choose(sections: [Section]) -> List<Pick> {
   claim has_no_tanks_twice(result)
+  claim skips_only_repeats(result, sections)
   claim every pick in result { is_from_plan(pick, sections) }
   claim every index, section in sections {
     result.count(pick => pick.section == index) == section.count
@@ -25,7 +29,10 @@ pub fn choose(sections: [Section]) -> List<Pick> {
   claim every at in 1..result.size { is_in_order(result[at - 1], result[at]) }
 
   var picks = fill_sections(sections)
+  spec as_taken = picks
   picks.sort_by(pick => (pick.section, key_steps(pick), pick.puzzle.steps.size, pick.seed))
+  proof newness_ignores_order(as_taken, picks)
+  proof skipping_ignores_order(as_taken, picks, sections)
   picks
 }
 
@@ -39,6 +46,7 @@ fn key_steps(pick: Pick) -> Int {
 // Returns the puzzles in the order that they were taken.
 fn fill_sections(sections: [Section]) -> List<Pick> {
   claim has_no_tanks_twice(result)
+  claim skips_only_repeats(result, sections)
   claim every pick in result { is_from_plan(pick, sections) }
   claim every index, section in sections {
     result.count(pick => pick.section == index) == section.count
@@ -46,7 +54,11 @@ fn fill_sections(sections: [Section]) -> List<Pick> {
 
   var picks = List<Pick>(), tried = Set<Recipe>()
   for index, section in sections {
-    invariant has_no_tanks_twice(picks)
+    invariant has_no_tanks_twice(picks) and skips_only_repeats(picks, sections)
+    invariant every recipe in tried {
+      any taken in picks { has_tanks_of(taken, recipe) }
+    }
+
     invariant every pick in picks { pick.section < index and is_from_plan(pick, sections) }
     invariant every done in 0..index {
       picks.count(pick => pick.section == done) == sections[done].count
@@ -55,6 +67,16 @@ fn fill_sections(sections: [Section]) -> List<Pick> {
     var seed: Int = section.first_seed, wanted: Int = section.count
     while wanted > 0 {
       invariant has_no_tanks_twice(picks) and seed >= section.first_seed and wanted >= 0
+      invariant skips_only_repeats(picks, sections)
+      invariant every recipe in tried {
+        any taken in picks { has_tanks_of(taken, recipe) }
+      }
+
+      invariant every pick in picks { pick.section < index or pick.seed < seed }
+      invariant every passed in section.first_seed..seed {
+        was_covered(picks, index, Recipe { size: section.size, grade: section.grade, seed: passed })
+      }
+
       invariant every pick in picks { pick.section <= index and is_from_plan(pick, sections) }
       invariant picks.count(pick => pick.section == index) == section.count - wanted
       invariant every done in 0..index {
@@ -88,6 +110,30 @@ pub spec fn has_no_tanks_twice(picks: [Pick]) -> Bool {
 
 pub spec fn looks_new(one: Grid, other: Grid) -> Bool {
   not rules.copies_tanks(one, other, false) and not rules.copies_tanks(one, other, true)
+}
+
+// A section passes over a number only if it has the tanks of a puzzle that was taken before it.
+pub spec fn skips_only_repeats(picks: [Pick], sections: [Section]) -> Bool {
+  every pick in picks {
+    if sections.get(pick.section) is some(section) {
+      every seed in section.first_seed..pick.seed {
+        was_covered(picks, pick.section, Recipe { size: section.size, grade: section.grade, seed })
+      }
+    }
+  }
+}
+
+// When the section had tried this puzzle, the book had either it or its tanks.
+pub spec fn was_covered(picks: [Pick], section: Int, recipe: Recipe) -> Bool {
+  any taken in picks {
+    (taken.section < section or (taken.section == section and taken.seed <= recipe.seed))
+      and has_tanks_of(taken, recipe)
+  }
+}
+
+pub spec fn has_tanks_of(taken: Pick, recipe: Recipe) -> Bool {
+  tanks = maker.make(recipe.size, recipe.grade, recipe.seed).answer.grid
+  rules.has_same_walls(taken.tanks(), tanks) or rules.has_mirrored_walls(taken.tanks(), tanks)
 }
 
 // It's the puzzle that its section's size and grade make with its seed.
