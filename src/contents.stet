@@ -140,6 +140,7 @@ pub spec fn has_tanks_of(taken: Pick, recipe: Recipe) -> Bool {
 pub spec fn is_from_plan(pick: Pick, sections: [Section]) -> Bool {
   sections.get(pick.section) is some(section)
     and pick.seed >= section.first_seed
+    and pick.tanks().size == section.size
     and pick.puzzle == maker.make(section.size, section.grade, pick.seed)
 }
 

@@ -129,7 +129,27 @@ fn make_book_in(folder: Path, sections: [Section]) -> Book {
 
 // The keys are at the back, so saving backward never leaves a puzzle without its key.
 fn save_book(made: Book, folder: Path) {
-  for number in reverse 1..made.page_count() + 1 { save_page(made.page(number), folder) }
+  claim before save_page(page, _) {
+    page == made.page(page.number) and every entry in made.entries {
+      if entry.page == page.number {
+        any save_page(key, _) returned _ { key.number == entry.answer_page }
+      }
+    }
+  }
+
+  claim if succeeds {
+    every number in 1..made.page_count() + 1 {
+      any save_page(saved, _) returned _ { saved.number == number }
+    }
+  }
+
+  for number in reverse 1..made.page_count() + 1 {
+    invariant every later in number..made.page_count() + 1 {
+      any save_page(saved, _) returned _ { saved.number == later }
+    }
+
+    save_page(made.page(number), folder)
+  }
 }
 
 fn save_page(page: Page, folder: Path) {
