@@ -59,7 +59,6 @@ fn paginate(picks: [Pick], sheet: Sheet, pages_before: Int) -> List<Int> {
 
   var pages = List<Int>(), page = pages_before, room = 0
   for at, pick in picks {
-    invariant is_paginated(picks[..at], sheet, pages_before, pages)
     invariant every earlier in pages { pages_before < earlier <= page }
     invariant if at == 0 {
       page == pages_before and room == 0

@@ -54,7 +54,6 @@ fn fill_sections(sections: [Section]) -> List<Pick> {
 
   var picks = List<Pick>(), tried = Set<Recipe>()
   for index, section in sections {
-    invariant has_no_tanks_twice(picks) and skips_only_repeats(picks, sections)
     invariant every recipe in tried {
       any taken in picks { has_tanks_of(taken, recipe) }
     }

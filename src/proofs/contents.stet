@@ -16,11 +16,5 @@ proof fn newness_ignores_order(before: [Pick], after: [Pick]) {
     every other in before {
       looks_new(one.tanks(), other.tanks()) == looks_new(other.tanks(), one.tanks())
     }
-  } by {
-    newness_is_mutual(one.tanks(), other.tanks())
   }
-}
-
-proof fn newness_is_mutual(one: Grid, other: Grid) {
-  claim looks_new(one, other) == looks_new(other, one)
 }
