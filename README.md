@@ -8,10 +8,10 @@ numbers count the wet squares in their rows and columns, and only one shading fi
 
 Build it with `stet build`, which writes tmp/main. Then:
 
-    tmp/main --size 10 --grade hard --count 12 --out book
+    tmp/main --size 10 --grade hard --count 12 --out puzzles
     tmp/main --size 5 --grade hard --seed 1 --answers --explain
 
-The first saves twelve A4 pages of SVG in book/, each with a blue answer key. The second prints a
+The first saves twelve A4 pages of SVG in puzzles/, each with a blue answer key. The second prints a
 puzzle, the steps that solve it, and this answer:
 
          2   2       2
@@ -36,6 +36,7 @@ puzzle, the steps that solve it, and this answer:
 | `-o`, `--out FOLDER` | saves files such as hard-10x10-7.svg and hard-10x10-7-answer.svg, instead of printing |
 | `--answers` | prints the answer too. Saved puzzles always have a key |
 | `--explain` | prints the steps, or saves them as hard-10x10-7-steps.txt |
+| `--book PLAN` | makes a whole book, as below. It goes with no option but `--out` |
 
 A puzzle takes a few milliseconds at the default size. At the largest, most take under a second, and
 a hard one can take a few.
@@ -50,8 +51,37 @@ one line on standard error names the two, whichever totals they show:
 If they show the same totals in the same tanks, the line says `is the same puzzle as`. Puzzles from
 separate runs aren't compared.
 
-One number may have the same tanks at two grades, as 8 × 8 No. 92 does at easy and medium. So in a
-book, give each grade its own range of numbers.
+One number may have the same tanks at two grades, as 8 × 8 No. 92 does at easy and medium. `--book`
+passes over those. If you put batches together by hand, give each grade its own range of numbers.
+
+## Making a book
+
+A plan is a text file with a section on each line: a count, a grade, a size, and a first number from
+0 to 999999999. Blank lines, extra spaces and lines that begin with `#` are ignored. A book holds 1
+to 400 puzzles.
+
+    # A first book
+    6 easy 6x6 from 1
+    4 medium 8x8 from 1
+    3 hard 10x10 from 5
+
+`tmp/main --book plan.txt --out book` saves book/page-001.svg and so on, and then prints a line for
+each puzzle. Without `--out`, it only prints. Keep those lines, since no page shows a seed.
+
+    Puzzle 1: easy 6x6 No. 5, page 1, answer on page 5
+
+- Each section tries numbers upward from its first. It passes over a puzzle with the same tanks as
+  one that's already in the book, or their mirror image from left to right, whatever the grade,
+  water and totals.
+- In a section, the gentlest comes first: the one with the fewest steps of the grade's own kind
+  (width, depth or combination), then the fewest steps in all, then the lowest number.
+- The A4 puzzle pages come first, and then the answer pages. Each section starts a new page of both.
+  Up to 10 × 10, a page holds 4 puzzles or 12 answers. Above that, it holds 1 puzzle or 4 answers.
+- A wrong plan exits with 2, and names its first wrong line. A plan that can't be read exits with 1,
+  and so does a folder that already holds a name beginning with `page-`. None of these saves
+  anything.
+
+The largest book, of 400 hard puzzles of 30 × 30, takes about three minutes.
 
 ## Grades
 
@@ -88,6 +118,19 @@ batch, and writing the warning, are only tested.
 - It never misses an earlier puzzle with the same tanks and answer, mirrored or not, however the
   program numbers their tanks.
 
+**Proved,** of a book (src/contents.stet, src/book.stet and `save_book` in src/main.stet). Reading
+the plan, drawing and naming the pages, and printing the lines are only tested.
+- No two puzzles have the same tanks, even in a mirror, however the program numbers their tanks.
+- Each section has its count, and each puzzle is the one that its size, grade and number make alone.
+- A section starts from its first number, and passes over one only if a puzzle that was taken before
+  it has the same walls or their mirror image.
+- The sections are in the plan's order, each with the gentlest first, and the puzzles are numbered
+  from 1.
+- Pages count up from 1, with the answers after the puzzles. A new one starts just when a section
+  does, or when the page before is full.
+- Each puzzle is given to one page, once, and its key only to the page that it names.
+- A puzzle's page is saved only after its key's page has been.
+
 **Checked on every call.** The search throws away whatever fails one of these checks, and tries
 again. It's proved that the checks are enough, and that no puzzle gets round them.
 - The puzzle has the grade that was asked for, and has it with every total filled in too.
@@ -101,7 +144,9 @@ again. It's proved that the checks are enough, and that no puzzle gets round the
   and such a reader may not need a combination.
 - They cover the puzzle and its number up to where they're handed over to be printed or saved, and
   not the text, the SVG or the wording of the steps.
-- They don't say that the search ends, or that the program never panics.
+- They don't say that the search ends, that a section finds enough different tanks, or that the
+  program never panics. Hard 5 × 5 repeats the most, and its first 12,000 numbers have 2,350 sets of
+  tanks, where a book needs at most 400.
 
 **Only tested:**
 - That the pictures and the text show the puzzle that was proved, with water only in the answer.
@@ -115,6 +160,11 @@ again. It's proved that the checks are enough, and that no puzzle gets round the
   size and grade.
 - That each repeat gets its one line on standard error. test/read_repeats.py works out a large
   batch's warnings again from the text that it prints.
-- The options and the exit codes.
+- That a book's pages and lines show what was proved, with no seed, nothing overlapping or within
+  10 mm of the edge, and squares to be shaded of at least 5.5 mm. test/read_book.py works out a book
+  of 400, with every size, from puzzles that are made alone, and reads each page back. It estimates
+  the widths of text, for Helvetica.
+- That two books never mix in a folder, even if they're saved at the same time.
+- The options, the plan's format and the exit codes.
 - That a saved file is whole, and a puzzle is never saved without its key, even after a kill, a power
   cut or a full disk.
