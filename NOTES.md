@@ -1,5 +1,11 @@
 # Notes
 
+## Open questions
+- What should happen when two favorites have the same tanks, even in a mirror, or two sections name
+  the same puzzle? No book can keep both rule 12 and rule 17 then, and the ticket doesn't say. For
+  now the plan is wrong, at the later favorite's line, and the message names both, so that the editor
+  chooses which to keep.
+
 ## Rules that must always hold
 1. The water in the answer stands level: in a tank, every square level with or below a wet square is
    wet.
@@ -31,6 +37,8 @@
 15. A run that's stopped never leaves a puzzle without its key, and two books never mix in a folder.
 16. No page of a book shows a seed. Nothing on it overlaps or comes within 10 mm of the paper's edge,
     and squares to be shaded are at least 5.5 mm wide.
+17. A book has each favorite in the section that names it.
+18. A plan with no favorites makes the same book as it did before there were favorites.
 
 ## Other rules that a user would notice
 - Crooked means that a tank is never a rectangle, so it has at least three squares.
@@ -59,7 +67,13 @@
 - A plan's words are in lower case, and its numbers are plain digits, with no sign. A comment may be
   indented and in any encoding, but can't follow a section on its line. Only a line feed ends a line,
   and a byte-order mark at the start of the plan is ignored.
-- Only a section's first number is limited to 999999999. Those that it goes on to try may be higher.
+- Only a section's first number is limited to 999999999. Its favorites, and the numbers that it goes
+  on to try, may be higher.
+- All of a book's favorites are taken before any other puzzle. So a section passes over the tanks of
+  a favorite even if a later section names it, and adding a favorite can change an earlier section.
+- A number that's written twice after one `with` is one favorite, and counts once.
+- Favorites are made as the plan is read, to compare their tanks. So a wrong line, or a folder that's
+  in use, is only reported once the favorites before it have been made.
 - `--book` refuses another option even if it has its default value, as `--size 8` does. But `--help`
   still prints the help beside it, as it does beside a value that's out of range.
 - A book's pages are saved from the last to the first. Those that were saved before a failure stay,
