@@ -1,7 +1,8 @@
 // Numbers the puzzles of a book, and gives each a page for itself and a page for its key.
-import ./contents { Pick }
+import ./contents
 import ./picture { Sheet }
 import ./plan { Section }
+import ./selection { Pick }
 
 // The book calls it Puzzle `number`.
 pub data Entry { number: Int, pick: Pick, page: Int, answer_page: Int }

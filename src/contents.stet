@@ -8,11 +8,7 @@ import ./puzzle { Grade, Puzzle }
 import ./repeats
 import ./rules
 import ./shapes { Side }
-
-// `section` is a position in the plan.
-pub data Pick { section: Size, seed: Int, puzzle: Puzzle }
-
-pub fn Pick.tanks(self) -> read Grid { @puzzle.answer.grid }
+import ./selection { Pick, has_no_tanks_twice, looks_new }
 
 // All that a puzzle depends on.
 pub data Recipe { size: Side, grade: Grade, seed: Int }
@@ -99,16 +95,6 @@ fn fill_sections(sections: [Section]) -> List<Pick> {
   }
 
   picks
-}
-
-pub spec fn has_no_tanks_twice(picks: [Pick]) -> Bool {
-  every later in 0..picks.size {
-    every earlier in 0..later { looks_new(picks[earlier].tanks(), picks[later].tanks()) }
-  }
-}
-
-pub spec fn looks_new(one: Grid, other: Grid) -> Bool {
-  not rules.copies_tanks(one, other, false) and not rules.copies_tanks(one, other, true)
 }
 
 // A section passes over a number only if it has the tanks of a puzzle that was taken before it.
