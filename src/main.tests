@@ -591,7 +591,7 @@ test "a plan that can't be read exits with 1" with scenarios {
   })
 }
 
-test "a wrong plan exits with 2, before any puzzle is made" with scenarios {
+test "a wrong plan exits with 2, before any section is filled" with scenarios {
   (text, reason) = each(
     (
       "# Sizes\n4 easy 6x6 from 1\n\n4 medium 6x7 from 1\n0 hard 8x8 from 1\n",
@@ -602,6 +602,19 @@ test "a wrong plan exits with 2, before any puzzle is made" with scenarios {
       "line 3 of the plan: this takes the book over 400 puzzles",
     ),
     ("# Nothing yet\n", "the plan has no sections"),
+    (
+      "2 easy 6x6 from 1 with 50 60\n\n2 hard 8x8 from 1 with 50 60 70\n",
+      "line 3 of the plan: there are more favorites than the section's count",
+    ),
+    ("# No number\n4 easy 6x6 from 1 with\n", "line 2 of the plan: expected a number after `with`"),
+    (
+      "4 easy 6x6 from 1 with 50\n4 medium 6x6 from 1 with 33, 34\n",
+      "line 2 of the plan: a favorite has to be from 0 to 9223372036854775807, in plain digits",
+    ),
+    (
+      "1 easy 6x6 from 1 with 50\n4 easy 7x7 from 1 with 9223372036854775808\n",
+      "line 2 of the plan: a favorite has to be from 0 to 9223372036854775807, in plain digits",
+    ),
   )
 
   with_tool(() => {

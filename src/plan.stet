@@ -8,15 +8,24 @@ const max_first_seed = 999_999_999
 type Count = Int where 1 <= it <= max_puzzles
 type FirstSeed = Int where 0 <= it <= max_first_seed
 
-pub data Section { count: Count, grade: Grade, size: Side, first_seed: FirstSeed }
+pub data Section {
+  count: Count,
+  grade: Grade,
+  size: Side,
+  first_seed: FirstSeed,
+  favorites: List<Int> = [],  // their seeds, each once, from the lowest up
+} where favorites.size <= count
 
-table Fault | message: LogLine {
-  bad_shape | "expected a section, such as: 12 easy 6x6 from 100"
-  bad_count | "the count has to be from 1 to 400"
-  bad_grade | "the grade has to be easy, medium or hard"
-  bad_size  | "the size has to be a square, from 5x5 to 30x30"
-  bad_seed  | "the first number has to be from 0 to 999999999"
-  too_many  | "this takes the book over 400 puzzles"
+table Fault          | message: LogLine {
+  bad_shape          | "expected a section, such as: 12 easy 6x6 from 100"
+  bad_count          | "the count has to be from 1 to 400"
+  bad_grade          | "the grade has to be easy, medium or hard"
+  bad_size           | "the size has to be a square, from 5x5 to 30x30"
+  bad_seed           | "the first number has to be from 0 to 999999999"
+  no_favorites       | "expected a number after `with`"
+  bad_favorite       | "a favorite has to be from 0 to 9223372036854775807, in plain digits"
+  too_many_favorites | "there are more favorites than the section's count"
+  too_many           | "this takes the book over 400 puzzles"
 }
 
 pub type WrongPlan = wrong_line(number: Int, fault: Fault) | no_sections
@@ -48,13 +57,30 @@ pub fn parse(contents: [u8]) -> List<Section> {
 
 fn parse_section(line: [u8]) -> Section {
   text = line.utf8() else fail Fault.bad_shape
-  [count, grade, size, "from", first_seed] = text.words().list() else fail Fault.bad_shape
-  Section {
+  words = text.words().list()
+  [count, grade, size, "from", first_seed, ..] = words else fail Fault.bad_shape
+  favorites = parse_favorites(words[5..])
+  section = Section {
     count: parse_count(count) else fail Fault.bad_count,
     grade: Grade.from_name(grade) else fail Fault.bad_grade,
     size: parse_size(size) else fail Fault.bad_size,
     first_seed: parse_first_seed(first_seed) else fail Fault.bad_seed,
   }
+
+  if favorites.size > section.count { fail Fault.too_many_favorites }
+  Section { ..section, favorites }
+}
+
+// Reads the words that follow the first number.
+fn parse_favorites(ending: [Str]) -> List<Int> {
+  keyword = ending.first() else return []
+  if keyword != "with" { fail Fault.bad_shape }
+  if ending.size == 1 { fail Fault.no_favorites }
+
+  var seeds = ending[1..].map(word => word.parse_digits(10) else fail Fault.bad_favorite)
+  seeds.sort()
+  seeds.dedup()
+  seeds
 }
 
 fn parse_count(word: Str) -> Count? { Count.of(try word.parse_digits(10)) }

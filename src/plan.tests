@@ -1,8 +1,36 @@
 const sample = Section { count: 12, grade: :easy, size: 6, first_seed: 100 }
 
-test "it reads back any section" (section: Section) {
-  size = "{section.size}x{section.size}"
-  expect parse("{section.count} {section.grade.name} {size} from {section.first_seed}") == [section]
+test "it reads back any section" (count: Count, grade: Grade, size: Side, first_seed: FirstSeed) {
+  expect parse("{count} {grade.name} {size}x{size} from {first_seed}")
+    == [Section { count, grade, size, first_seed }]
+}
+
+type Seed = Int where it >= 0
+
+test "it reads back any favorites, if the count has room for them" (
+  count: Count,
+  seeds: List<Seed>,
+) {
+  line = "{count} easy 6x6 from 1 with {seeds.map(seed => "{seed}").join(" ")}"
+  different = Set.of(seeds.map(seed => Int(seed))).keys().sorted()
+  if seeds.is_empty() {
+    expect parse_section(line) fails :no_favorites
+  } else if different.size > count {
+    expect parse_section(line) fails :too_many_favorites
+  } else {
+    expect parse_section(line).favorites == different
+  }
+}
+
+test "the spacing and order of favorites make no difference, nor does writing one twice" {
+  ending = each(
+    "with 0 9223372036854775807",
+    " with\t9223372036854775807 \t 000 \r",
+    "with 0 9223372036854775807 00",
+  )
+
+  expect parse_section("2 easy 6x6 from 100 {ending}")
+    == Section { ..sample, count: 2, favorites: [0, Int.max_value()] }
 }
 
 test "it takes the smallest and the largest of everything, in order" {
@@ -50,7 +78,21 @@ test "it names the first wrong line, counting every line" {
     ("1 easy 31x31 from 1", :bad_size),
     ("1 easy 6x6 from -1", :bad_seed),
     ("1 easy 6x6 from 1000000000", :bad_seed),
+    ("1 easy 6x6 with 5", :bad_shape),
+    ("1 easy 6x6 from with 5", :bad_shape),
+    ("1 easy 6x6 from 1 5", :bad_shape),
+    ("1 easy 6x6 from 1 With 5", :bad_shape),
+    ("1 easy 6x6 from 1000000000 with 5", :bad_seed),
+    ("1 easy 6x6 from 1 with", :no_favorites),
+    ("2 easy 6x6 from 1 with 5, 6", :bad_favorite),
+    ("2 easy 6x6 from 1 with +5", :bad_favorite),
+    ("2 easy 6x6 from 1 with -0", :bad_favorite),
+    ("2 easy 6x6 from 1 with 9223372036854775808", :bad_favorite),
+    ("3 easy 6x6 from 1 with 5 with 6", :bad_favorite),
+    ("3 easy 6x6 from 1 with 5 # gentle", :bad_favorite),
+    ("1 easy 6x6 from 1 with 5 6", :too_many_favorites),
     ("400 easy 6x6 from 1", :too_many),
+    ("400 easy 6x6 from 1 with 5", :too_many),
   )
 
   text = "# A book\r\n\r\n1 easy 6x6 from 1\r\n{line}\r\nwrong too"
