@@ -3,7 +3,7 @@ part proofs/contents
 
 import ./grid { Grid }
 import ./maker
-import ./plan { Section }
+import ./plan { Plan, Section }
 import ./puzzle { Grade, Puzzle }
 import ./repeats
 import ./rules
@@ -14,7 +14,8 @@ import ./selection { Pick, has_no_tanks_twice, looks_new }
 pub data Recipe { size: Side, grade: Grade, seed: Int }
 
 // Returns the puzzles in the book's order.
-pub fn choose(sections: [Section]) -> List<Pick> {
+pub fn choose(planned: Plan) -> List<Pick> {
+  spec sections = planned.sections
   claim has_no_tanks_twice(result)
   claim skips_only_repeats(result, sections)
   claim every pick in result { is_from_plan(pick, sections) }
@@ -24,7 +25,7 @@ pub fn choose(sections: [Section]) -> List<Pick> {
 
   claim every at in 1..result.size { is_in_order(result[at - 1], result[at]) }
 
-  var picks = fill_sections(sections)
+  var picks = fill_sections(planned.sections)
   spec as_taken = picks
   picks.sort_by(pick => (pick.section, key_steps(pick), pick.puzzle.steps.size, pick.seed))
   proof newness_ignores_order(as_taken, picks)

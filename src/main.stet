@@ -5,7 +5,7 @@ import ./book_picture
 import ./maker
 import ./picture
 import ./plain_text
-import ./plan { Section }
+import ./plan { Plan }
 import ./puzzle { Grade, Puzzle }
 import ./repeats { Batch }
 import ./shapes { Side }
@@ -98,13 +98,13 @@ fn run_book(plan_file: Path, out: Path?) -> u8 {
   }
 
   plan_text = io.read(plan_file)
-  sections = plan.parse(plan_text) catch e { return io.report(2, "tanks: {e}") }
+  planned = plan.parse(plan_text) catch e { return io.report(2, "tanks: {e}") }
   made = if out is some(folder) {
-    make_book_in(folder, sections) catch FolderInUse { page_name } {
+    make_book_in(folder, planned) catch FolderInUse { page_name } {
       return io.report(1, "tanks: the folder already holds {page_name}, and two books mustn't mix")
     }
   } else {
-    Book(sections)
+    Book(planned)
   }
 
   io.write_stdout(made.listing())
@@ -115,14 +115,14 @@ type FolderInUse { page_name: Text }
 
 // A book can take minutes to make, so the folder is checked first. The lock keeps another run's
 // book out of it meanwhile.
-fn make_book_in(folder: Path, sections: [Section]) -> Book {
+fn make_book_in(folder: Path, planned: Plan) -> Book {
   io.make_folders(folder)
   _lock = io.lock("{folder}/")
   if io.list_names(folder).first_where(name => name.starts_with("page-")) is some(page_name) {
     fail FolderInUse { page_name }
   }
 
-  made = Book(sections)
+  made = Book(planned)
   save_book(made, folder)
   made
 }

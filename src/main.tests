@@ -603,6 +603,10 @@ test "a wrong plan exits with 2, before any section is filled" with scenarios {
     ),
     ("# Nothing yet\n", "the plan has no sections"),
     (
+      "# Mirrored\n1 hard 5x5 from 1 with 4254\n1 hard 5x5 from 1 with 4280\n",
+      "line 3 of the plan: No. 4280 repeats the tanks of No. 4254 on line 2",
+    ),
+    (
       "2 easy 6x6 from 1 with 50 60\n\n2 hard 8x8 from 1 with 50 60 70\n",
       "line 3 of the plan: there are more favorites than the section's count",
     ),

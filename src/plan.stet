@@ -1,5 +1,9 @@
-// Reads the plan of a book, which has a line such as "12 easy 6x6 from 100" for each section.
+// Reads the plan of a book, which has a line such as "12 easy 6x6 from 100" for each section, and
+// makes the favorites that it names.
+import ./maker
 import ./puzzle { Grade }
+import ./repeats
+import ./selection { Pick }
 import ./shapes { Side }
 
 const max_puzzles = 400
@@ -16,6 +20,12 @@ pub data Section {
   favorites: List<Int> = [],  // their seeds, each once, from the lowest up
 } where favorites.size <= count
 
+// The favorites are made as the plan is read, since it's wrong if two have the same tanks.
+pub type Plan { pub readonly sections: List<Section>, pub readonly favorites: List<Pick> }
+
+// The favorite with this seed has the tanks of an earlier one.
+type Clash { seed: Int, earlier: Pick }
+
 table Fault          | message: LogLine {
   bad_shape          | "expected a section, such as: 12 easy 6x6 from 100"
   bad_count          | "the count has to be from 1 to 400"
@@ -28,31 +38,55 @@ table Fault          | message: LogLine {
   too_many           | "this takes the book over 400 puzzles"
 }
 
-pub type WrongPlan = wrong_line(number: Int, fault: Fault) | no_sections
+pub type WrongPlan =
+  | wrong_line(number: Int, fault: Fault)
+  | same_tanks(number: Int, seed: Int, earlier_number: Int, earlier_seed: Int)
+  | no_sections
 
 pub WrongPlan is Shown {
   fn text(self) -> LogLine {
     match self {
       :wrong_line(number, fault) => "line {number} of the plan: {fault.message}"
+      :same_tanks(number, seed, earlier_number, earlier_seed) => {
+        earlier: LogLine = "No. {earlier_seed} on line {earlier_number}"
+        "line {number} of the plan: No. {seed} repeats the tanks of {earlier}"
+      }
       :no_sections => "the plan has no sections"
     }
   }
 }
 
 // This takes bytes, so that a comment needn't be UTF-8.
-pub fn parse(contents: [u8]) -> List<Section> {
-  var sections = List<Section>(), total = 0
+pub fn parse(contents: [u8]) -> Plan {
+  var so_far = Plan { sections: [], favorites: [] }, line_numbers = List<Int>(), total = 0
   lines = (contents.strip_prefix("\u{feff}") else contents).split('\n').list()
   for index, line in lines {
     if line.trim().is_empty() or line.trim().starts_with("#") { continue }
     section = parse_section(line) catch fault { fail WrongPlan.wrong_line(index + 1, fault) }
     total += section.count
     if total > max_puzzles { fail WrongPlan.wrong_line(index + 1, :too_many) }
-    sections.push(section)
+    line_numbers.push(index + 1)
+    so_far = so_far.followed_by(section) catch Clash { seed, earlier } {
+      fail WrongPlan.same_tanks(index + 1, seed, line_numbers[earlier.section], earlier.seed)
+    }
   }
 
-  if sections.is_empty() { fail WrongPlan.no_sections }
-  sections
+  if so_far.sections.is_empty() { fail WrongPlan.no_sections }
+  so_far
+}
+
+fn Plan.followed_by(take self, section: Section) -> Plan {
+  var favorites = take @favorites
+  for seed in section.favorites {
+    made = maker.make(section.size, section.grade, seed)
+    for earlier in favorites {
+      if repeats.have_same_tanks(earlier.tanks(), made.answer.grid) { fail Clash { seed, earlier } }
+    }
+
+    favorites.push(Pick { section: @sections.size, seed, puzzle: made })
+  }
+
+  Plan { sections: @sections + [section], favorites }
 }
 
 fn parse_section(line: [u8]) -> Section {

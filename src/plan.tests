@@ -1,7 +1,7 @@
 const sample = Section { count: 12, grade: :easy, size: 6, first_seed: 100 }
 
 test "it reads back any section" (count: Count, grade: Grade, size: Side, first_seed: FirstSeed) {
-  expect parse("{count} {grade.name} {size}x{size} from {first_seed}")
+  expect parse("{count} {grade.name} {size}x{size} from {first_seed}").sections
     == [Section { count, grade, size, first_seed }]
 }
 
@@ -34,7 +34,7 @@ test "the spacing and order of favorites make no difference, nor does writing on
 }
 
 test "it takes the smallest and the largest of everything, in order" {
-  expect parse("1 hard 30x30 from 0\n399 medium 5x5 from 999999999\n") == [
+  expect parse("1 hard 30x30 from 0\n399 medium 5x5 from 999999999\n").sections == [
     Section { count: 1, grade: :hard, size: 30, first_seed: 0 },
     Section { count: 399, grade: :medium, size: 5, first_seed: 999_999_999 },
   ]
@@ -49,12 +49,12 @@ test "spacing, blank lines, comments and a byte-order mark make no difference" {
       "\u{feff}12 easy 6x6 from 100",
       "\u{feff}# A book\r\n012 easy 6x6 from 0100",
     )
-  ) == [sample]
+  ).sections == [sample]
 }
 
 test "a comment needn't be UTF-8, but a section does" {
   latin_e: [u8] = [0xe9]
-  expect parse(concat(["# caf", latin_e, "\n12 easy 6x6 from 100"])) == [sample]
+  expect parse(concat(["# caf", latin_e, "\n12 easy 6x6 from 100"])).sections == [sample]
   expect parse(concat(["\n12 easy 6x6 from 100", latin_e])) fails :wrong_line(2, :bad_shape)
 }
 
@@ -102,6 +102,35 @@ test "it names the first wrong line, counting every line" {
   }
 
   panic("the plan was accepted")
+}
+
+test "it makes each favorite at its own section's size and grade" {
+  expect parse(
+    "2 easy 6x6 from 1 with 9 7\n1 easy 5x5 from 1\n1 medium 7x7 from 1 with 7"
+  ).favorites
+    == [
+      Pick { section: 0, seed: 7, puzzle: maker.make(6, :easy, 7) },
+      Pick { section: 0, seed: 9, puzzle: maker.make(6, :easy, 9) },
+      Pick { section: 2, seed: 7, puzzle: maker.make(7, :medium, 7) },
+    ]
+}
+
+test "two favorites can't have the same tanks, whatever their water or grade, or in a mirror" {
+  set_time_limit(120s)
+  expect parse("\n2 hard 5x5 from 1 with 2141 2140") fails :same_tanks(2, 2141, 2, 2140)
+  expect parse("2 hard 5x5 from 1 with 4254 4280") fails :same_tanks(1, 4280, 1, 4254)
+  expect parse("1 easy 8x8 from 1 with 92\n1 medium 8x8 from 1 with 92") fails :same_tanks(
+    2,
+    92,
+    1,
+    92,
+  )
+}
+
+test "a favorite that an earlier section has is the first wrong line, before a later typo" {
+  expect parse(
+    "1 easy 5x5 from 1\n\n1 easy 6x6 from 1 with 7\n2 easy 6x6 from 1 with 7\nwrong too"
+  ) fails :same_tanks(4, 7, 3, 7)
 }
 
 test "a plan needs a section" {
