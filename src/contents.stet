@@ -25,7 +25,7 @@ pub fn choose(planned: Plan) -> List<Pick> {
 
   claim every at in 1..result.size { is_in_order(result[at - 1], result[at]) }
 
-  var picks = fill_sections(planned.sections)
+  var picks = fill_sections(planned)
   spec as_taken = picks
   picks.sort_by(pick => (pick.section, key_steps(pick), pick.puzzle.steps.size, pick.seed))
   proof newness_ignores_order(as_taken, picks)
@@ -40,8 +40,10 @@ fn key_steps(pick: Pick) -> Int {
   pick.puzzle.steps.count(step => step.technique == pick.puzzle.grade.hardest)
 }
 
-// Returns the puzzles in the order that they were taken.
-fn fill_sections(sections: [Section]) -> List<Pick> {
+// Returns the puzzles in the order that they were taken. All the favorites come first, so that no
+// section can take the tanks that a later one needs.
+fn fill_sections(planned: Plan) -> List<Pick> {
+  spec sections = planned.sections
   claim has_no_tanks_twice(result)
   claim skips_only_repeats(result, sections)
   claim every pick in result { is_from_plan(pick, sections) }
@@ -49,8 +51,8 @@ fn fill_sections(sections: [Section]) -> List<Pick> {
     result.count(pick => pick.section == index) == section.count
   }
 
-  var picks = List<Pick>(), tried = Set<Recipe>()
-  for index, section in sections {
+  var picks = planned.favorites, tried = Set.of(planned.favorites.map(pick => recipe_of(pick)))
+  for index, section in planned.sections {
     invariant every recipe in tried {
       any taken in picks { has_tanks_of(taken, recipe) }
     }
@@ -60,7 +62,7 @@ fn fill_sections(sections: [Section]) -> List<Pick> {
       picks.count(pick => pick.section == done) == sections[done].count
     }
 
-    var seed: Int = section.first_seed, wanted: Int = section.count
+    var seed: Int = section.first_seed, wanted = section.count - section.favorites.size
     while wanted > 0 {
       invariant has_no_tanks_twice(picks) and seed >= section.first_seed and wanted >= 0
       invariant skips_only_repeats(picks, sections)
@@ -96,6 +98,10 @@ fn fill_sections(sections: [Section]) -> List<Pick> {
   }
 
   picks
+}
+
+fn recipe_of(pick: Pick) -> Recipe {
+  Recipe { size: pick.tanks().size, grade: pick.puzzle.grade, seed: pick.seed }
 }
 
 // A section passes over a number only if it has the tanks of a puzzle that was taken before it.

@@ -19,3 +19,23 @@ test "a number that was tried is passed over only at the same size and grade" {
 test "a later section can take numbers below those of an earlier one" {
   expect seeds_for("1 easy 6x6 from 2\n2 easy 6x6 from 1") == [2, 3, 1]
 }
+
+test "a favorite that its section would have reached anyway is taken once" {
+  expect seeds_for("6 easy 6x6 from 1 with 3 1 3") == [5, 6, 2, 4, 3, 1]
+}
+
+test "a section passes over the tanks of its own favorite, even one with a higher number" {
+  set_time_limit(120s)
+  expect seeds_for("2 hard 5x5 from 2140 with 2141").sorted() == [2141, 2142]
+}
+
+test "a section leaves the tanks of a later section's favorite, at any grade, and in a mirror" {
+  set_time_limit(120s)
+  expect seeds_for("1 easy 6x6 from 1\n1 easy 6x6 from 50 with 1") == [2, 1]
+  expect seeds_for("1 easy 8x8 from 92\n1 medium 8x8 from 1 with 92") == [93, 92]
+  expect seeds_for("1 hard 5x5 from 4254\n1 hard 5x5 from 1 with 4280") == [4255, 4280]
+}
+
+test "a section passes over an earlier section's favorite, but not its unused first number" {
+  expect seeds_for("1 easy 6x6 from 2 with 1\n1 easy 6x6 from 1") == [1, 2]
+}

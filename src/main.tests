@@ -566,6 +566,77 @@ test "a book passes over the same tanks at another grade" with scenarios {
   })
 }
 
+test "favorites are sorted in with the rest of their section" with scenarios {
+  set_time_limit(120s)
+  listing = """
+    Puzzle 1: hard 8x8 No. 202, page 1, answer on page 4
+    Puzzle 2: hard 8x8 No. 201, page 1, answer on page 4
+    Puzzle 3: hard 8x8 No. 5071, page 1, answer on page 4
+    Puzzle 4: hard 8x8 No. 200, page 1, answer on page 4
+    Puzzle 5: hard 8x8 No. 203, page 2, answer on page 4
+    Puzzle 6: hard 8x8 No. 205, page 2, answer on page 4
+    Puzzle 7: hard 8x8 No. 206, page 2, answer on page 4
+    Puzzle 8: hard 8x8 No. 209, page 2, answer on page 4
+    Puzzle 9: hard 8x8 No. 207, page 3, answer on page 4
+    Puzzle 10: hard 8x8 No. 204, page 3, answer on page 4
+    Puzzle 11: hard 8x8 No. 208, page 3, answer on page 4
+    Puzzle 12: hard 8x8 No. 33, page 3, answer on page 4
+
+    """
+
+  with_tool(() => {
+    write_plan("12 hard 8x8 from 200 with 33 5071\n")
+    expect run_command("--book plan.txt") == CommandResult { stdout: listing }
+  })
+}
+
+test "a book with favorites is saved like any other" with scenarios {
+  set_time_limit(120s)
+  plan_text = "# Favorites\n5 easy 6x6 from 10  with\t700 0\r\n2 medium 8x8 from 1\n2 hard 11x11 from 5 with 40"
+  listing = """
+    Puzzle 1: easy 6x6 No. 700, page 1, answer on page 6
+    Puzzle 2: easy 6x6 No. 0, page 1, answer on page 6
+    Puzzle 3: easy 6x6 No. 11, page 1, answer on page 6
+    Puzzle 4: easy 6x6 No. 12, page 1, answer on page 6
+    Puzzle 5: easy 6x6 No. 10, page 2, answer on page 6
+    Puzzle 6: medium 8x8 No. 2, page 3, answer on page 7
+    Puzzle 7: medium 8x8 No. 1, page 3, answer on page 7
+    Puzzle 8: hard 11x11 No. 40, page 4, answer on page 8
+    Puzzle 9: hard 11x11 No. 5, page 5, answer on page 8
+
+    """
+
+  pages = pages_for(plan_text)
+  with_tool(() => {
+    write_plan(plan_text)
+    expect run_command("--book plan.txt --out book") == CommandResult { stdout: listing }
+    expect pages.size == 8 and read_page(9) is none
+    for index, page in pages { expect read_page(index + 1) == page }
+  })
+}
+
+test "favorites can fill a section, in any order and up to the largest seed" with scenarios {
+  set_time_limit(120s)
+  ending = each(
+    "from 1 with 9223372036854775807 1000000003 64",
+    "from 500 with 64 1000000003 9223372036854775807",
+  )
+
+  listing = """
+    Puzzle 1: medium 7x7 No. 9223372036854775807, page 1, answer on page 3
+    Puzzle 2: medium 7x7 No. 1000000003, page 1, answer on page 3
+    Puzzle 3: medium 7x7 No. 64, page 1, answer on page 3
+    Puzzle 4: medium 7x7 No. 1, page 2, answer on page 4
+    Puzzle 5: medium 7x7 No. 2, page 2, answer on page 4
+
+    """
+
+  with_tool(() => {
+    write_plan("3 medium 7x7 {ending}\n2 medium 7x7 from 1\n")
+    expect run_command("--book plan.txt") == CommandResult { stdout: listing }
+  })
+}
+
 test "--book refuses other options, even at their defaults, before it reads a plan" with scenarios {
   option =
     each("--size 8", "--grade medium", "--seed 1", "--count 1", "-n 1", "--answers", "--explain")
