@@ -592,7 +592,8 @@ test "favorites are sorted in with the rest of their section" with scenarios {
 
 test "a book with favorites is saved like any other" with scenarios {
   set_time_limit(120s)
-  plan_text = "# Favorites\n5 easy 6x6 from 10  with\t700 0\r\n2 medium 8x8 from 1\n2 hard 11x11 from 5 with 40"
+  plan_text = "# Favorites\n5 easy 6x6 from 10  with\t700 0\r\n"
+    + "2 medium 8x8 from 1\n2 hard 11x11 from 5 with 40"
   listing = """
     Puzzle 1: easy 6x6 No. 700, page 1, answer on page 6
     Puzzle 2: easy 6x6 No. 0, page 1, answer on page 6

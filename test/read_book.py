@@ -1,5 +1,5 @@
 #!/usr/bin/env python3
-"""Works out a book of 400 from puzzles that are made alone, and reads every page back."""
+"""Works out two books of 400 from puzzles that are made alone, and reads every page back."""
 import functools
 import itertools
 import os
@@ -15,6 +15,14 @@ PLAN = [(90, "hard", 5, 1), (24, "hard", 5, 80), (5, "hard", 5, 3794), (25, "med
         (25, "easy", 8, 80), (13, "hard", 10, 1), (13, "easy", 6, 1), (13, "medium", 7, 1),
         (13, "hard", 9, 999999995), (5, "hard", 11, 1), (2, "medium", 30, 1),
         *((4, "easy", size, 1) for size in range(12, 31)), (96, "easy", 5, 0)]
+
+# A section's favorites follow its first number. Some have tanks that an earlier section or their
+# own would reach: No. 92 is the same at two grades, 2141 is like 2140, and 4280 mirrors 4254.
+PLAN_WITH_FAVORITES = [
+    (25, "easy", 8, 80), (25, "medium", 8, 80, 200, 92), (20, "hard", 5, 4250, 2141),
+    (90, "hard", 5, 1, 4280, 103), (24, "hard", 5, 2130, 7, 7), (3, "hard", 11, 1, 2**63 - 1, 0),
+    (13, "easy", 6, 1), (100, "easy", 6, 500, *range(100, 0, -1)),
+    (100, "easy", 5, 0, *range(0, 150, 3))]
 OWN_STEP = {"easy": "[width]", "medium": "[depth]", "hard": "[combination]"}
 
 Single = namedtuple("Single", "own_steps all_steps seed question key")
@@ -37,11 +45,14 @@ def make_alone(grade, size, seed):
     return Single(steps.count(OWN_STEP[grade]), len(steps), seed, *boards)
 
 
-def choose():
+def choose(plan):
     """Returns each section's puzzles, in order."""
-    taken, sections, passed_over = set(), [], set()
-    for count, grade, size, first in PLAN:
-        section, seeds = [], itertools.count(first)
+    favorites = [[make_alone(grade, size, seed) for seed in set(named)]
+                 for _, grade, size, _, *named in plan]
+    taken = {frozenset(single.key.tanks) for section in favorites for single in section}
+    sections, passed_over = [], set()
+    for (count, grade, size, first, *_), section in zip(plan, favorites):
+        seeds = itertools.count(first)
         while len(section) < count:
             single = make_alone(grade, size, next(seeds))
             tanks = frozenset(single.key.tanks)
@@ -56,10 +67,10 @@ def choose():
     return sections
 
 
-def paginate(small, large):
+def paginate(plan, small, large):
     """Returns the numbers of the puzzles on each page."""
     pages, first = [], 1
-    for count, _, size, _ in PLAN:
+    for count, _, size, *_ in plan:
         numbers, step = range(first, first + count), small if size <= 10 else large
         pages += [numbers[at:at + step] for at in range(0, count, step)]
         first += count
@@ -94,8 +105,8 @@ def check_spacing(root, drawn):
     assert places == sorted(places), "the grids aren't in reading order"
 
 
-def check_page(page, numbers, is_key):
-    root = xml.parse(f"book/page-{page:03}.svg").getroot()
+def check_page(folder, page, numbers, puzzles, key_page, is_key):
+    root = xml.parse(f"{folder}/page-{page:03}.svg").getroot()
     groups = [group for group in root if group.get("id", "").startswith("puzzle-")]
     assert len(groups) == len(numbers), "the page has the wrong number of grids"
     grade, size, _ = puzzles[numbers[0]]
@@ -123,24 +134,33 @@ def check_page(page, numbers, is_key):
     assert drops == [at <= reader.GRADES.index(grade) for at in range(3)], "the drops are wrong"
 
 
-with open("plan.txt", "w") as plan:
-    plan.writelines(f"{n} {grade} {size}x{size} from {first}\n" for n, grade, size, first in PLAN)
-listing = run("--book plan.txt --out book")
+def check_book(plan, folder):
+    with open("plan.txt", "w") as file:
+        for count, grade, size, first, *named in plan:
+            ending = ["with", *named] if named else []
+            print(count, grade, f"{size}x{size}", "from", first, *ending, file=file)
+    listing = run(f"--book plan.txt --out {folder}")
 
-puzzles = dict(enumerate(((grade, size, single) for (_, grade, size, _), section
-                          in zip(PLAN, choose()) for single in section), 1))
-assert len(puzzles) == 400
-front, back = paginate(4, 1), paginate(12, 4)
-own_page = {number: page for page, numbers in enumerate(front, 1) for number in numbers}
-key_page = {n: page for page, numbers in enumerate(back, len(front) + 1) for n in numbers}
-assert listing == "".join(
-    f"Puzzle {number}: {grade} {size}x{size} No. {single.seed}, page {own_page[number]},"
-    f" answer on page {key_page[number]}\n" for number, (grade, size, single) in puzzles.items())
-assert sorted(os.listdir("book")) == [f"page-{at + 1:03}.svg" for at in range(len(front + back))]
+    puzzles = dict(enumerate(((grade, size, single) for (_, grade, size, *_), section
+                              in zip(plan, choose(plan)) for single in section), 1))
+    assert len(puzzles) == 400
+    front, back = paginate(plan, 4, 1), paginate(plan, 12, 4)
+    own_page = {number: page for page, numbers in enumerate(front, 1) for number in numbers}
+    key_page = {n: page for page, numbers in enumerate(back, len(front) + 1) for n in numbers}
+    assert listing == "".join(
+        f"Puzzle {number}: {grade} {size}x{size} No. {single.seed}, page {own_page[number]},"
+        f" answer on page {key_page[number]}\n"
+        for number, (grade, size, single) in puzzles.items())
+    names = [f"page-{at + 1:03}.svg" for at in range(len(front + back))]
+    assert sorted(os.listdir(folder)) == names
+
+    for page, numbers in enumerate(front + back, 1):
+        try:
+            check_page(folder, page, numbers, puzzles, key_page, is_key=page > len(front))
+        except AssertionError as error:
+            raise SystemExit(f"{folder}, page {page}: {error!r}")
+
 
 units = {}
-for page, numbers in enumerate(front + back, 1):
-    try:
-        check_page(page, numbers, is_key=page > len(front))
-    except AssertionError as error:
-        raise SystemExit(f"page {page}: {error!r}")
+check_book(PLAN, "book")
+check_book(PLAN_WITH_FAVORITES, "book-with-favorites")
