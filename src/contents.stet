@@ -3,7 +3,7 @@ part proofs/contents
 
 import ./grid { Grid }
 import ./maker
-import ./plan { Plan, Section }
+import ./plan { Plan, Section, has_every_favorite, is_favorite, is_from_plan }
 import ./puzzle { Grade, Puzzle }
 import ./repeats
 import ./rules
@@ -17,6 +17,7 @@ pub data Recipe { size: Side, grade: Grade, seed: Int }
 pub fn choose(planned: Plan) -> List<Pick> {
   spec sections = planned.sections
   claim has_no_tanks_twice(result)
+  claim has_every_favorite(result, sections)
   claim skips_only_repeats(result, sections)
   claim every pick in result { is_from_plan(pick, sections) }
   claim every index, section in sections {
@@ -45,6 +46,7 @@ fn key_steps(pick: Pick) -> Int {
 fn fill_sections(planned: Plan) -> List<Pick> {
   spec sections = planned.sections
   claim has_no_tanks_twice(result)
+  claim has_every_favorite(result, sections)
   claim skips_only_repeats(result, sections)
   claim every pick in result { is_from_plan(pick, sections) }
   claim every index, section in sections {
@@ -57,28 +59,46 @@ fn fill_sections(planned: Plan) -> List<Pick> {
       any taken in picks { has_tanks_of(taken, recipe) }
     }
 
-    invariant every pick in picks { pick.section < index and is_from_plan(pick, sections) }
-    invariant every done in 0..index {
-      picks.count(pick => pick.section == done) == sections[done].count
+    invariant has_no_tanks_twice(picks) and has_every_favorite(picks, sections)
+    invariant skips_only_repeats(picks, sections)
+    invariant every pick in picks {
+      (pick.section < index or is_favorite(pick, sections)) and is_from_plan(pick, sections)
+    }
+
+    invariant every at, other in sections {
+      picks.count(pick => pick.section == at)
+        == (if at < index { other.count } else { other.favorites.size })
     }
 
     var seed: Int = section.first_seed, wanted = section.count - section.favorites.size
     while wanted > 0 {
       invariant has_no_tanks_twice(picks) and seed >= section.first_seed and wanted >= 0
-      invariant skips_only_repeats(picks, sections)
+      invariant has_every_favorite(picks, sections) and skips_only_repeats(picks, sections)
       invariant every recipe in tried {
         any taken in picks { has_tanks_of(taken, recipe) }
       }
 
-      invariant every pick in picks { pick.section < index or pick.seed < seed }
-      invariant every passed in section.first_seed..seed {
-        was_covered(picks, index, Recipe { size: section.size, grade: section.grade, seed: passed })
+      invariant every pick in picks {
+        is_favorite(pick, sections)
+          or pick.section < index
+          or (pick.section == index and pick.seed < seed)
       }
 
-      invariant every pick in picks { pick.section <= index and is_from_plan(pick, sections) }
+      invariant every passed in section.first_seed..seed {
+        was_covered(picks, sections, index, Recipe {
+          size: section.size,
+          grade: section.grade,
+          seed: passed,
+        })
+      }
+
+      invariant every pick in picks { is_from_plan(pick, sections) }
       invariant picks.count(pick => pick.section == index) == section.count - wanted
-      invariant every done in 0..index {
-        picks.count(pick => pick.section == done) == sections[done].count
+      invariant every at, other in sections {
+        if at != index {
+          picks.count(pick => pick.section == at)
+            == (if at < index { other.count } else { other.favorites.size })
+        }
       }
 
       // A puzzle that was tried before would be passed over now. If it were made again to see that,
@@ -104,21 +124,29 @@ fn recipe_of(pick: Pick) -> Recipe {
   Recipe { size: pick.tanks().size, grade: pick.puzzle.grade, seed: pick.seed }
 }
 
-// A section passes over a number only if it has the tanks of a puzzle that was taken before it.
+// On its way to a puzzle that isn't a favorite, a section passes over a number only if it has the
+// tanks of a puzzle that was taken before it.
 pub spec fn skips_only_repeats(picks: [Pick], sections: [Section]) -> Bool {
   every pick in picks {
-    if sections.get(pick.section) is some(section) {
+    if sections.get(pick.section) is some(section) and not section.favorites.has(pick.seed) {
       every seed in section.first_seed..pick.seed {
-        was_covered(picks, pick.section, Recipe { size: section.size, grade: section.grade, seed })
+        was_covered(picks, sections, pick.section, Recipe {
+          size: section.size,
+          grade: section.grade,
+          seed,
+        })
       }
     }
   }
 }
 
-// When the section had tried this puzzle, the book had either it or its tanks.
-pub spec fn was_covered(picks: [Pick], section: Int, recipe: Recipe) -> Bool {
+// When the section had tried this puzzle, the book had either it or its tanks. It had every
+// favorite from the start.
+pub spec fn was_covered(picks: [Pick], sections: [Section], section: Int, recipe: Recipe) -> Bool {
   any taken in picks {
-    (taken.section < section or (taken.section == section and taken.seed <= recipe.seed))
+    (is_favorite(taken, sections)
+        or taken.section < section
+        or (taken.section == section and taken.seed <= recipe.seed))
       and has_tanks_of(taken, recipe)
   }
 }
@@ -126,14 +154,6 @@ pub spec fn was_covered(picks: [Pick], section: Int, recipe: Recipe) -> Bool {
 pub spec fn has_tanks_of(taken: Pick, recipe: Recipe) -> Bool {
   tanks = maker.make(recipe.size, recipe.grade, recipe.seed).answer.grid
   rules.has_same_walls(taken.tanks(), tanks) or rules.has_mirrored_walls(taken.tanks(), tanks)
-}
-
-// It's the puzzle that its section's size and grade make with its seed.
-pub spec fn is_from_plan(pick: Pick, sections: [Section]) -> Bool {
-  sections.get(pick.section) is some(section)
-    and pick.seed >= section.first_seed
-    and pick.tanks().size == section.size
-    and pick.puzzle == maker.make(section.size, section.grade, pick.seed)
 }
 
 pub spec fn is_in_order(one: Pick, next: Pick) -> Bool {

@@ -3,7 +3,7 @@
 import ./maker
 import ./puzzle { Grade }
 import ./repeats
-import ./selection { Pick }
+import ./selection { Pick, has_no_tanks_twice }
 import ./shapes { Side }
 
 const max_puzzles = 400
@@ -22,6 +22,13 @@ pub data Section {
 
 // The favorites are made as the plan is read, since it's wrong if two have the same tanks.
 pub type Plan { pub readonly sections: List<Section>, pub readonly favorites: List<Pick> }
+  claim has_no_tanks_twice(@favorites) and has_every_favorite(@favorites, @sections)
+  claim every pick in @favorites {
+    is_favorite(pick, @sections) and is_from_plan(pick, @sections)
+  }
+  claim every index, section in @sections {
+    @favorites.count(pick => pick.section == index) == section.favorites.size
+  }
 
 // The favorite with this seed has the tanks of an earlier one.
 type Clash { seed: Int, earlier: Pick }
@@ -76,17 +83,47 @@ pub fn parse(contents: [u8]) -> Plan {
 }
 
 fn Plan.followed_by(take self, section: Section) -> Plan {
+  claim if succeeds { result.sections == old @sections + [section] }
+
+  // A section is refused only if one of its favorites has the tanks of another in the plan.
+  claim if fails {
+    any at, seed in section.favorites {
+      tanks = maker.make(section.size, section.grade, seed).answer.grid
+      (any earlier in old @favorites { repeats.have_same_tanks(earlier.tanks(), tanks) })
+        or (any other in section.favorites[..at] {
+          repeats.have_same_tanks(maker.make(section.size, section.grade, other).answer.grid, tanks)
+        })
+    }
+  }
+
+  index = @sections.size
+  spec before = @favorites
+  sections = @sections + [section]
   var favorites = take @favorites
-  for seed in section.favorites {
+  for at, seed in section.favorites {
+    invariant has_no_tanks_twice(favorites)
+    invariant favorites.size == before.size + at and favorites[..before.size] == before
+    invariant every done in 0..at {
+      pick = favorites[before.size + done]
+      pick.section == index
+        and pick.seed == section.favorites[done]
+        and is_from_plan(pick, sections)
+    }
+
+    invariant every other in 0..=index {
+      favorites.count(pick => pick.section == other)
+        == (if other == index { at } else { sections[other].favorites.size })
+    }
+
     made = maker.make(section.size, section.grade, seed)
     for earlier in favorites {
       if repeats.have_same_tanks(earlier.tanks(), made.answer.grid) { fail Clash { seed, earlier } }
     }
 
-    favorites.push(Pick { section: @sections.size, seed, puzzle: made })
+    favorites.push(Pick { section: index, seed, puzzle: made })
   }
 
-  Plan { sections: @sections + [section], favorites }
+  Plan { sections, favorites }
 }
 
 fn parse_section(line: [u8]) -> Section {
@@ -125,4 +162,26 @@ fn parse_size(word: Str) -> Side? {
   (width, some(height)) = word.cut('x') else return none
   side = try width.parse_digits(10)
   if height.parse_digits(10) == side { Side.of(side) } else { none }
+}
+
+// Each seed that a section names is that of a puzzle in that section.
+pub spec fn has_every_favorite(picks: [Pick], sections: [Section]) -> Bool {
+  every index, section in sections {
+    every seed in section.favorites {
+      any pick in picks { pick.section == index and pick.seed == seed }
+    }
+  }
+}
+
+pub spec fn is_favorite(pick: Pick, sections: [Section]) -> Bool {
+  sections.get(pick.section) is some(section) and section.favorites.has(pick.seed)
+}
+
+// It's the puzzle that its section's size and grade make with its seed.
+pub spec fn is_from_plan(pick: Pick, sections: [Section]) -> Bool {
+  sections.get(pick.section) is some(section)
+    and (pick.seed >= section.first_seed or section.favorites.has(pick.seed))
+    and pick.tanks().size == section.size
+    and maker.make(section.size, section.grade, pick.seed) returns _
+    and pick.puzzle == maker.make(section.size, section.grade, pick.seed)
 }
