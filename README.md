@@ -57,22 +57,29 @@ passes over those. If you put batches together by hand, give each grade its own 
 ## Making a book
 
 A plan is a text file with a section on each line: a count, a grade, a size, and a first number from
-0 to 999999999. Blank lines, extra spaces and lines that begin with `#` are ignored. A book holds 1
-to 400 puzzles.
+0 to 999999999. It may end in `with` and the numbers of its favorites. Blank lines, extra spaces and
+lines that begin with `#` are ignored. A book holds 1 to 400 puzzles.
 
     # A first book
     6 easy 6x6 from 1
     4 medium 8x8 from 1
     3 hard 10x10 from 5
+    12 hard 8x8 from 200 with 33 5071
 
 `tmp/main --book plan.txt --out book` saves book/page-001.svg and so on, and then prints a line for
 each puzzle. Without `--out`, it only prints. Keep those lines, since no page shows a seed.
 
-    Puzzle 1: easy 6x6 No. 5, page 1, answer on page 5
+    Puzzle 1: easy 6x6 No. 5, page 1, answer on page 8
 
-- Each section tries numbers upward from its first. It passes over a puzzle with the same tanks as
-  one that's already in the book, or their mirror image from left to right, whatever the grade,
-  water and totals.
+- A section has its favorites, which count toward its count, so the last one above has No. 33,
+  No. 5071 and ten more. A favorite may be any number that `--seed` takes. It's sorted in with the
+  rest, and nothing marks it.
+- For the rest, each section tries numbers upward from its first. It passes over a puzzle with the
+  same tanks as one that's already in the book, or as any section's favorite, or their mirror image
+  from left to right, whatever the grade, water and totals.
+- A line is wrong if it has more favorites than its count. It's also wrong if a favorite has the same
+  tanks as another on that line or an earlier one, even in a mirror, since no book can hold both:
+  `line 3 of the plan: No. 4280 repeats the tanks of No. 4254 on line 2`.
 - In a section, the gentlest comes first: the one with the fewest steps of the grade's own kind
   (width, depth or combination), then the fewest steps in all, then the lowest number.
 - The A4 puzzle pages come first, and then the answer pages. Each section starts a new page of both.
@@ -118,18 +125,24 @@ batch, and writing the warning, are only tested.
 - It never misses an earlier puzzle with the same tanks and answer, mirrored or not, however the
   program numbers their tanks.
 
-**Proved,** of a book (src/contents.stet, src/book.stet and `save_book` in src/main.stet). Reading
-the plan, drawing and naming the pages, and printing the lines are only tested.
+**Proved,** of a book (`Plan` in src/plan.stet, src/contents.stet, src/book.stet and `save_book` in
+src/main.stet). Reading the plan's text, drawing and naming the pages, and printing the lines are
+only tested.
 - No two puzzles have the same tanks, even in a mirror, however the program numbers their tanks.
 - Each section has its count, and each puzzle is the one that its size, grade and number make alone.
-- A section starts from its first number, and passes over one only if a puzzle that was taken before
-  it has the same walls or their mirror image.
+- Each favorite is in the section that names it.
+- For the rest, a section starts from its first number, and passes over one only if a favorite, or a
+  puzzle that was taken before it, has the same walls or their mirror image.
 - The sections are in the plan's order, each with the gentlest first, and the puzzles are numbered
   from 1.
 - Pages count up from 1, with the answers after the puzzles. A new one starts just when a section
   does, or when the page before is full.
 - Each puzzle is given to one page, once, and its key only to the page that it names.
 - A puzzle's page is saved only after its key's page has been.
+
+Favorites are checked for the same tanks as each plan is read. It's proved that no book gets round
+that check, and that it refuses a section only if one of its favorites has the walls of another, or
+their mirror image.
 
 **Checked on every call.** The search throws away whatever fails one of these checks, and tries
 again. It's proved that the checks are enough, and that no puzzle gets round them.
@@ -161,9 +174,10 @@ again. It's proved that the checks are enough, and that no puzzle gets round the
 - That each repeat gets its one line on standard error. test/read_repeats.py works out a large
   batch's warnings again from the text that it prints.
 - That a book's pages and lines show what was proved, with no seed, nothing overlapping or within
-  10 mm of the edge, and squares to be shaded of at least 5.5 mm. test/read_book.py works out a book
-  of 400, with every size, from puzzles that are made alone, and reads each page back. It estimates
-  the widths of text, for Helvetica.
+  10 mm of the edge, and squares to be shaded of at least 5.5 mm. test/read_book.py works out two
+  books of 400, one with every size and one with favorites, from puzzles that are made alone, and
+  reads each page back. It estimates the widths of text, for Helvetica.
+- That a plan with no favorites makes the same book from one version to the next.
 - That two books never mix in a folder, even if they're saved at the same time.
 - The options, the plan's format and the exit codes.
 - That a saved file is whole, and a puzzle is never saved without its key, even after a kill, a power
