@@ -52,7 +52,8 @@ If they show the same totals in the same tanks, the line says `is the same puzzl
 separate runs aren't compared.
 
 One number may have the same tanks at two grades, as 8 × 8 No. 92 does at easy and medium. `--book`
-passes over those. If you put batches together by hand, give each grade its own range of numbers.
+passes over those, but not over tanks that are only nearly the same. So give each grade its own range
+of numbers, in a book or in batches that you put together by hand.
 
 ## Making a book
 
@@ -103,49 +104,47 @@ those of the grades before it, even if its hidden totals are filled in.
 
 ## What's proved and what's tested
 
-**Proved,** of every puzzle that the program makes. The main claims are in src/puzzle.stet and
-src/maker.stet, in terms that src/rules.stet and src/working.stet define.
-- It has the size that was asked for, with each of its squares once, in reading order.
+The proofs cover making puzzles, comparing them, and putting them in a book. Reading the options and
+the plan is only tested, and so is turning the results into text, warnings, SVG and named files.
+
+**Proved,** of every puzzle (src/puzzle.stet and src/maker.stet, in terms that src/rules.stet and
+src/working.stet define):
+- It has the size that was asked for, and each square is in just one tank.
 - The answer's water stands level in each tank, and every total that the puzzle shows is exact.
 - No other shading fits those tanks and totals.
-- The tanks in these proofs are the ones that a reader sees: two squares share a tank just when no
-  walls part them.
-- Its steps are those of its grade. Each follows from a total that's shown and the steps before it,
-  by the technique that it names, and together they give the whole answer.
+- The walls show the tanks: two squares share a tank just when a path joins them without crossing a
+  wall.
+- The steps of its grade give the whole answer. Each step is of the kind that it names, and follows
+  from a total that's shown and the steps before it.
 - No steps of a lower grade finish it, in any order. So a reader who keeps to the four kinds of step
   can't finish a hard puzzle without a combination, or a medium one with only counts and widths.
-- The solver stops only when no allowed step is left.
 - An easy puzzle shows every total.
 
-**Proved,** of the search for repeats (`Batch.add` in src/repeats.stet). Giving it each puzzle of a
-batch, and writing the warning, are only tested.
-- It reports a puzzle just when an earlier one has the same walls and totals, the same walls and
-  water, or their mirror image. It gives the first of those three that applies, and the earliest
-  puzzle that it's true of.
-- It never misses an earlier puzzle with the same tanks and answer, mirrored or not, however the
-  program numbers their tanks.
+**Proved,** of the search for repeats in a batch (src/repeats.stet). That every puzzle is given to it
+is only tested.
+- It reports a puzzle just when an earlier one has the same tanks and totals, the same tanks and
+  answer, or the mirror image of its tanks and answer.
+- It gives the first of those three that applies, and the earliest puzzle that it's true of.
 
-**Proved,** of a book (`Plan` in src/plan.stet, src/contents.stet, src/book.stet and `save_book` in
-src/main.stet). Reading the plan's text, drawing and naming the pages, and printing the lines are
-only tested.
-- No two puzzles have the same tanks, even in a mirror, however the program numbers their tanks.
+**Proved,** of a book (src/plan.stet, src/contents.stet, src/book.stet and `save_book` in
+src/main.stet):
+- No two puzzles have the same tanks, even in a mirror.
 - Each section has its count, and each puzzle is the one that its size, grade and number make alone.
 - Each favorite is in the section that names it.
-- For the rest, a section starts from its first number, and passes over one only if a favorite, or a
-  puzzle that was taken before it, has the same walls or their mirror image.
+- A section takes its other puzzles upward from its first number. It passes over one only if a
+  favorite, or a puzzle that was taken before it, has the same tanks or their mirror image.
 - The sections are in the plan's order, each with the gentlest first, and the puzzles are numbered
   from 1.
 - Pages count up from 1, with the answers after the puzzles. A new one starts just when a section
   does, or when the page before is full.
-- Each puzzle is given to one page, once, and its key only to the page that it names.
+- Each puzzle is assigned to one page, once, and its key only to the answer page that it names.
 - A puzzle's page is saved only after its key's page has been.
 
-Favorites are checked for the same tanks as each plan is read. It's proved that no book gets round
-that check, and that it refuses a section only if one of its favorites has the walls of another, or
-their mirror image.
+As a plan is read, its favorites are checked against each other. It's proved that this check refuses
+a plan just when two of them have the same tanks, even in a mirror.
 
-**Checked on every call.** The search throws away whatever fails one of these checks, and tries
-again. It's proved that the checks are enough, and that no puzzle gets round them.
+**Checked on every call,** as each puzzle is made. The search throws away whatever fails one of these
+checks, and tries again. It's proved that every puzzle that it keeps meets these rules.
 - The puzzle has the grade that was asked for, and has it with every total filled in too.
 - Each tank is one piece, and isn't a rectangle. The proof about the walls rests on this.
 - From 40 to 60 percent of the answer's squares are wet, with no rounding.
@@ -155,9 +154,10 @@ again. It's proved that the checks are enough, and that no puzzle gets round the
 - A step is one of the four kinds under Grades, each of which looks at one line (`Tally.shows` in
   src/reasoning.stet). Nothing is said of a reader who guesses, or compares several lines at once,
   and such a reader may not need a combination.
-- They cover the puzzle and its number up to where they're handed over to be printed or saved, and
-  not the text, the SVG or the wording of the steps.
-- They don't say that the search ends, that a section finds enough different tanks, or that the
+- The same tanks means exactly the same, and a mirror flips from left to right only. So a book or a
+  batch may hold two puzzles with the same answer, in tanks that differ by one square, and nothing
+  warns of it. Easy and medium 6 × 6 No. 2 are such a pair.
+- It isn't proved that the search ends, that a section finds enough different tanks, or that the
   program never panics. Hard 5 × 5 repeats the most, and its first 12,000 numbers have 2,350 sets of
   tanks, where a book needs at most 400.
 
