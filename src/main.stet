@@ -116,15 +116,25 @@ type FolderInUse { page_name: Text }
 // A book can take minutes to make, so the folder is checked first. The lock keeps another run's
 // book out of it meanwhile.
 fn make_book_in(folder: Path, planned: Plan) -> Book {
-  io.make_folders(folder)
-  _lock = io.lock("{folder}/")
-  if io.list_names(folder).first_where(name => name.starts_with("page-")) is some(page_name) {
-    fail FolderInUse { page_name }
+  // Whatever was seen in the folder before the book was made is too old to save by.
+  claim before save_page(_, _) {
+    after Book.new(_) returned _ { refuse_if_in_use returned _ }
   }
 
+  io.make_folders(folder)
+  _lock = io.lock("{folder}/")
+  refuse_if_in_use(io.list_names(folder))
   made = Book(planned)
   save_book(made, folder)
   made
+}
+
+fn refuse_if_in_use(names: [Text]) {
+  claim fails == any name in names { name.starts_with("page-") }
+
+  if names.first_where(name => name.starts_with("page-")) is some(page_name) {
+    fail FolderInUse { page_name }
+  }
 }
 
 // The keys are at the back, so saving backward never leaves a puzzle without its key.

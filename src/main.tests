@@ -1,4 +1,5 @@
 // These tests run the real main on a simulated machine.
+import sim
 import server/scenarios { CommandResult, read_file, run_command, start_command, write_file }
 
 fn with_tool(scene: fn()) { scenarios.run(main, autostart: false, scene) }
@@ -796,5 +797,55 @@ test "two books that are saved in one folder at the same time don't mix" with sc
     write_file("short.txt", "1 easy 5x5 from 1")
     write_file("long.txt", "1 easy 5x5 from 2\n1 easy 5x5 from 3")
     scenarios.check_concurrent("--book short.txt --out book", "--book long.txt --out book")
+  })
+}
+
+// Two commands with which an editor might clear the folder.
+fn clear_folder(program: Str) -> u8 {
+  {
+    if program == "mv" { io.rename("book", "old") } else { io.remove_tree("book") }
+  } catch _ {
+    return 1
+  }
+
+  0
+}
+
+// Returns every page in the folder, whatever its number, in order.
+fn pages_in(folder: Str) -> List<Text> {
+  paths = scenarios.main_host().edit_disk(disk => disk.files.keys()).sorted()
+  paths.filter(path => path.starts_with("{folder}/page-")).filter_map(path => read_file(path))
+}
+
+test "whenever a folder is replaced, each folder ends up with one whole book or none"
+    with scenarios {
+  set_time_limit(120s)
+  first_plan = "1 easy 5x5 from 1\n1 easy 5x5 from 2"
+  second_plan = each("1 easy 5x5 from 3", "1 easy 5x5 from 3\n".repeat(3))
+  (program, operation) = (each("rm", "mv"), each(1..=90))
+  (first_book, second_book) = (pages_for(first_plan), pages_for(second_plan))
+  scenarios.run(main, autostart: false, other_programs: clear_folder, () => {
+    write_file("first.txt", first_plan)
+    write_file("second.txt", second_plan)
+    (first, pages_at_pause) = sim.pause_at_file_operation(
+      operation,
+      1m,
+      () => run_command("--book first.txt --out book"),
+      _ => {
+        pages = pages_in("book")
+        _ = run_command("", program: program)
+        expect run_command("--book second.txt --out book").exit_code == 0
+        pages
+      },
+    )
+
+    if operation == 90 { expect pages_at_pause is none }  // So no operation was left out.
+    expect pages_in("book") == if pages_at_pause is none { first_book } else { second_book }
+    if first.exit_code != 0 {
+      expect first.exit_code == 1 and first.stdout == "" and first.stderr.starts_with("tanks: ")
+      expect pages_in("old").is_empty()
+    } else if pages_at_pause is some(pages) {
+      expect first_book == if program == "mv" { pages_in("old") } else { pages }
+    }
   })
 }
