@@ -34,7 +34,8 @@
 13. Each puzzle of a book appears once, and its own key is on the page that it names.
 14. The same plan always makes the same book, and each puzzle is the one that its size, grade and
     number make alone.
-15. A run that's stopped never leaves a puzzle without its key, and two books never mix in a folder.
+15. A run that's stopped never leaves a puzzle without its key. Two books never mix in a folder, even
+    if it's replaced while one is being made. README.md gives the limit, at the moment of saving.
 16. No page of a book shows a seed. Nothing on it overlaps or comes within 10 mm of the paper's edge,
     and squares to be shaded are at least 5.5 mm wide.
 17. A book has each favorite in the section that names it.
@@ -79,4 +80,5 @@
 - A book's pages are saved from the last to the first. Those that were saved before a failure stay,
   and have to be removed before that folder can take a book.
 - If two runs save books in one folder at once, the later waits for the earlier, and is refused if
-  that saved a page.
+  that saved a page. If the folder was replaced meanwhile, the earlier is the one that reached the new
+  folder first.

@@ -88,6 +88,14 @@ each puzzle. Without `--out`, it only prints. Keep those lines, since no page sh
 - A wrong plan exits with 2, and names its first wrong line. A plan that can't be read exits with 1,
   and so does a folder that already holds a name beginning with `page-`. None of these saves
   anything.
+- The folder is checked again once the book is made, and the book goes to whichever folder has that
+  name then. If there's none, it's made again. If it has gained a name beginning with `page-`, the run
+  saves no page, prints no list, says why, and exits with 1.
+
+**Leave the folder alone while the pages are being saved,** which takes about a second for the largest
+book. Another run can't mix its pages in even then, but pages that you copy in after that last check
+can, and the run may not notice. If you rename the folder in that moment, the whole book goes with it.
+If you remove it, the pages go too, and the run fails unless it had saved them all.
 
 The largest book, of 400 hard puzzles of 30 × 30, takes about three minutes.
 
@@ -178,7 +186,9 @@ checks, and tries again. It's proved that every puzzle that it keeps meets these
   books of 400, one with every size and one with favorites, from puzzles that are made alone, and
   reads each page back. It estimates the widths of text, for Helvetica.
 - That a plan with no favorites makes the same book from one version to the next.
-- That two books never mix in a folder, even if they're saved at the same time.
+- That two books never mix in a folder, even if they're saved at the same time, or the folder is
+  removed or renamed at any point in a run. test/replaced_folder.py also copies pages in while a book
+  is being made.
 - The options, the plan's format and the exit codes.
 - That a saved file is whole, and a puzzle is never saved without its key, even after a kill, a power
   cut or a full disk.

@@ -1,6 +1,7 @@
 import cli
 import io
 import ./book { Book, Page }
+import ./book_folder { FolderInUse, Reserved }
 import ./book_picture
 import ./maker
 import ./picture
@@ -111,34 +112,21 @@ fn run_book(plan_file: Path, out: Path?) -> u8 {
   0
 }
 
-type FolderInUse { page_name: Text }
-
-// A book can take minutes to make, so the folder is checked first. The lock keeps another run's
-// book out of it meanwhile.
+// A book can take minutes to make, so the folder is checked first, and other runs wait meanwhile.
 fn make_book_in(folder: Path, planned: Plan) -> Book {
   // Whatever was seen in the folder before the book was made is too old to save by.
   claim before save_page(_, _) {
-    after Book.new(_) returned _ { refuse_if_in_use returned _ }
+    after Book.new(_) returned _ { book_folder.refuse_if_in_use returned _ }
   }
 
-  io.make_folders(folder)
-  _lock = io.lock("{folder}/")
-  refuse_if_in_use(io.list_names(folder))
+  reserved = book_folder.reserve(folder)
   made = Book(planned)
-  save_book(made, folder)
+  save_book(made, reserved.renewed(folder))
   made
 }
 
-fn refuse_if_in_use(names: [Text]) {
-  claim fails == any name in names { name.starts_with("page-") }
-
-  if names.first_where(name => name.starts_with("page-")) is some(page_name) {
-    fail FolderInUse { page_name }
-  }
-}
-
 // The keys are at the back, so saving backward never leaves a puzzle without its key.
-fn save_book(made: Book, folder: Path) {
+fn save_book(made: Book, reserved: Reserved) {
   claim before save_page(page, _) {
     page == made.page(page.number) and every entry in made.entries {
       if entry.page == page.number {
@@ -158,12 +146,12 @@ fn save_book(made: Book, folder: Path) {
       any save_page(saved, _) returned _ { saved.number == later }
     }
 
-    save_page(made.page(number), folder)
+    save_page(made.page(number), reserved.folder)
   }
 }
 
-fn save_page(page: Page, folder: Path) {
-  io.save_new("{folder}/page-{page.number.zero_pad(3)}.svg", book_picture.draw(page))
+fn save_page(page: Page, folder: io.Folder) {
+  folder.save_new("page-{page.number.zero_pad(3)}.svg", book_picture.draw(page))
 }
 
 fn run_command_line() -> u8 {

@@ -1,11 +1,12 @@
 #!/usr/bin/env python3
-"""Puts another book in a folder on a real disk, while a slow one is being made for it."""
+"""Replaces or fills a folder on a real disk, while a slow book is being made for it."""
 import os
 import pathlib
 import shutil
 import signal
 import subprocess
 import time
+from concurrent.futures import ThreadPoolExecutor
 
 pathlib.Path("slow.txt").write_text("12 hard 30x30 from 1\n")
 pathlib.Path("short.txt").write_text("8 easy 6x6 from 1\n")
@@ -39,26 +40,48 @@ def copy_in(plan, folder):
     shutil.copytree(f"{folder}-other", folder, dirs_exist_ok=True)
 
 
-for replace, plan in [(remove_and_save, "short.txt"), (rename_and_save, "long.txt"),
-                      (copy_in, "short.txt")]:
-    folder = replace.__name__
-    slow = subprocess.Popen(command("slow.txt", folder),
-                            stdout=subprocess.PIPE, stderr=subprocess.PIPE, text=True)
-    try:
-        while not os.path.exists(folder) and slow.poll() is None:
-            time.sleep(0.01)
+def run_slow_book(folder, meanwhile):
+    """Returns how the run ended, and what `meanwhile` returned."""
+    with subprocess.Popen(command("slow.txt", folder),
+                          stdout=subprocess.PIPE, stderr=subprocess.PIPE, text=True) as slow:
+        try:
+            while not os.path.exists(folder) and slow.poll() is None:
+                time.sleep(0.01)
 
-        # Its puzzles take seconds. It's stopped among them, so that the other book is sure to win.
-        time.sleep(0.2)
-        slow.send_signal(signal.SIGSTOP)
+            # Its puzzles take seconds. It's stopped among them, so that it's sure to finish last.
+            time.sleep(0.2)
+            slow.send_signal(signal.SIGSTOP)
+            result = meanwhile()
+            slow.send_signal(signal.SIGCONT)
+            listing, message = slow.communicate(timeout=120)
+            return (slow.returncode, listing, message), result
+        finally:
+            slow.kill()
+
+
+def check_refused(replace, plan):
+    def replace_and_read():
         replace(plan, folder)
-        other_book = contents(folder)
-        slow.send_signal(signal.SIGCONT)
-        listing, message = slow.communicate(timeout=120)
-    finally:
-        slow.kill()
+        return contents(folder)
 
+    folder = replace.__name__
+    ended, other_book = run_slow_book(folder, replace_and_read)
     if contents(folder) != other_book:
         raise SystemExit(f"{folder}: {len(other_book)} pages became {len(contents(folder))}")
-    assert (slow.returncode, listing, message) == (
-        1, "", "tanks: the folder already holds page-001.svg, and two books mustn't mix\n")
+    assert ended == (
+        1, "", "tanks: the folder already holds page-001.svg, and two books mustn't mix\n"), ended
+
+
+def check_made_again():
+    (code, listing, message), _ = run_slow_book("removed", lambda: shutil.rmtree("removed"))
+    assert (code, len(listing.splitlines()), message) == (0, 12, ""), message
+    assert sorted(contents("removed")) == [f"page-{number:03}.svg" for number in range(1, 16)]
+
+
+with ThreadPoolExecutor() as pool:
+    for check in [pool.submit(check_refused, remove_and_save, "short.txt"),
+                  pool.submit(check_refused, rename_and_save, "long.txt"),
+                  pool.submit(check_refused, copy_in, "short.txt"),
+                  pool.submit(check_made_again)]:
+        check.result()
+assert not contents("rename_and_save-old"), "the refused run saved in the folder that was renamed"
