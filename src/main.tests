@@ -705,6 +705,28 @@ test "a wrong plan exits with 2, before any section is filled" with scenarios {
   })
 }
 
+test "a comment can't hide a section behind a carriage return" with scenarios {
+  stderr = "tanks: line 2 of the plan: a comment can't go on after a carriage return\n"
+  with_tool(() => {
+    write_plan("2 easy 5x5 from 1\n# Next\r2 easy 6x6 from 1\n")
+    expect run_command("--book plan.txt --out book") == CommandResult { exit_code: 2, stderr }
+    expect read_page(1) is none
+  })
+}
+
+test "carriage returns that hide nothing are read as spaces" with scenarios {
+  listing = """
+    Puzzle 1: easy 5x5 No. 1, page 1, answer on page 2
+    Puzzle 2: easy 5x5 No. 2, page 1, answer on page 2
+
+    """
+
+  with_tool(() => {
+    write_plan("\r# A book\r \t\r\n2 easy 5x5 \r from 1\r\n# The end\r")
+    expect run_command("--book plan.txt") == CommandResult { stdout: listing }
+  })
+}
+
 test "a book is saved beside other files, and a second one is refused" with scenarios {
   set_time_limit(120s)
   plan_text = "13 easy 10x10 from 0\n5 medium 11x11 from 999999999\n1 easy 30x30 from 7\n"
