@@ -58,6 +58,48 @@ test "a comment needn't be UTF-8, but a section does" {
   expect parse(concat(["\n12 easy 6x6 from 100", latin_e])) fails :wrong_line(2, :bad_shape)
 }
 
+table SeenLine | text: Str {
+  section      | "1 easy 6x6 from 1"
+  comment      | " # A note"
+  bare_comment | "#"
+  blank        | ""
+}
+
+table LineEnd     | text: Str {
+  line_feed       | "\n"
+  both            | "\r\n"
+  carriage_return | "\r"
+}
+
+test "whatever its line ends, a plan has each section that an editor sees, or is refused" (
+  lines: List<(SeenLine, LineEnd)>,
+) {
+  text = "1 easy 5x5 from 1\n" + lines.map(((line, end)) => line.text + end.text).join("")
+  seen = 1 + lines.count(((line, _)) => line == :section)
+  parsed = parse(text) catch _ {
+    expect seen > 400 or lines.any(((_, end)) => end == :carriage_return)
+    return
+  }
+
+  expect parsed.sections.size == seen
+}
+
+test "a comment is wrong just if it goes on after a carriage return" {
+  // A form feed and a vertical tab are spaces to `trim`, but not to this rule.
+  alphabet: [u8] = ['\r', ' ', '\t', 0x0c, 0x0b, '#', 0xe9]
+  comment: [u8] = [each(alphabet), each(alphabet), each(alphabet)]
+  text = concat(["\r\n", each("", " \r"), "#", comment, "\n12 easy 6x6 from 100"])
+  goes_on = [(0, 1), (0, 2), (1, 2)].any(((at, later)) => {
+    comment[at] == '\r' and comment[later] is not '\r' | ' ' | '\t'
+  })
+
+  if goes_on {
+    expect parse(text) fails :wrong_line(2, _)
+  } else {
+    expect parse(text).sections == [sample]
+  }
+}
+
 test "it names the first wrong line, counting every line" {
   (line, fault): (Str, Fault) = each(
     ("1 easy 6x6", :bad_shape),
