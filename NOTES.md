@@ -40,6 +40,8 @@
     and squares to be shaded are at least 5.5 mm wide.
 17. A book has each favorite in the section that names it.
 18. A plan with no favorites makes the same book as it did before there were favorites.
+19. Every plan that made a book still makes the same pages and list, unless it has a comment that goes
+    on after a carriage return.
 
 ## Other rules that a user would notice
 - Crooked means that a tank is never a rectangle, so it has at least three squares.
@@ -66,8 +68,8 @@
 - The exit code is 2 for a wrong option or plan, 1 if something can't be read, saved or printed, and
   141 if the output's reader goes away. Puzzles that were saved before a failure stay.
 - A plan's words are in lower case, and its numbers are plain digits, with no sign. A comment may be
-  indented and in any encoding, but can't follow a section on its line. Only a line feed ends a line,
-  and a byte-order mark at the start of the plan is ignored.
+  indented and in any encoding, but can't follow a section on its line. Only a line feed ends a line.
+  Outside a comment, a carriage return is a space. A byte-order mark at the start is ignored.
 - Only a section's first number is limited to 999999999. Its favorites, and the numbers that it goes
   on to try, may be higher.
 - All of a book's favorites are taken before any other puzzle. So a section passes over the tanks of

@@ -81,6 +81,9 @@ each puzzle. Without `--out`, it only prints. Keep those lines, since no page sh
 - A line is wrong if it has more favorites than its count. It's also wrong if a favorite has the same
   tanks as another on that line or an earlier one, even in a mirror, since no book can hold both:
   `line 3 of the plan: No. 4280 repeats the tanks of No. 4254 on line 2`.
+- A comment is a wrong line if it has a carriage return after its `#`, and then anything but spaces,
+  tabs or more carriage returns, since an editor may show that as another line. Only line feeds count
+  lines.
 - In a section, the gentlest comes first: the one with the fewest steps of the grade's own kind
   (width, depth or combination), then the fewest steps in all, then the lowest number.
 - The A4 puzzle pages come first, and then the answer pages. Each section starts a new page of both.

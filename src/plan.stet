@@ -43,6 +43,7 @@ table Fault          | message: LogLine {
   bad_favorite       | "a favorite has to be from 0 to 9223372036854775807, in plain digits"
   too_many_favorites | "there are more favorites than the section's count"
   too_many           | "this takes the book over 400 puzzles"
+  hidden_line        | "a comment can't go on after a carriage return"
 }
 
 pub type WrongPlan =
@@ -68,7 +69,12 @@ pub fn parse(contents: [u8]) -> Plan {
   var so_far = Plan { sections: [], favorites: [] }, line_numbers = List<Int>(), total = 0
   lines = (contents.strip_prefix("\u{feff}") else contents).split('\n').list()
   for index, line in lines {
-    if line.trim().is_empty() or line.trim().starts_with("#") { continue }
+    if line.trim().is_empty() { continue }
+    if line.trim_start().strip_prefix("#") is some(comment) {
+      if hides_a_line(comment) { fail WrongPlan.wrong_line(index + 1, :hidden_line) }
+      continue
+    }
+
     section = parse_section(line) catch fault { fail WrongPlan.wrong_line(index + 1, fault) }
     total += section.count
     if total > max_puzzles { fail WrongPlan.wrong_line(index + 1, :too_many) }
@@ -124,6 +130,11 @@ fn Plan.followed_by(take self, section: Section) -> Plan {
   }
 
   Plan { sections, favorites }
+}
+
+// An editor may show what follows a carriage return as a line of its own.
+fn hides_a_line(comment: [u8]) -> Bool {
+  comment.cut('\r').1 is some(rest) and rest.any(byte => byte is not ' ' | '\t' | '\r')
 }
 
 fn parse_section(line: [u8]) -> Section {
