@@ -639,6 +639,37 @@ test "favorites can fill a section, in any order and up to the largest seed" wit
   })
 }
 
+test "a book warns of a repeated answer, and stays as it is" with scenarios {
+  set_time_limit(120s)
+  across_sections = """
+    Puzzle 1: easy 6x6 No. 2, page 1, answer on page 3
+    Puzzle 2: easy 6x6 No. 1, page 1, answer on page 3
+    Puzzle 3: medium 6x6 No. 1, page 2, answer on page 4
+    Puzzle 4: medium 6x6 No. 2, page 2, answer on page 4
+
+    """
+
+  among_favorites = """
+    Puzzle 1: hard 5x5 No. 1, page 1, answer on page 2
+    Puzzle 2: hard 5x5 No. 41, page 1, answer on page 2
+    Puzzle 3: hard 5x5 No. 48, page 1, answer on page 2
+
+    """
+
+  (plan_text, stdout, later, earlier) = each(
+    ("2 easy 6x6 from 1\n2 medium 6x6 from 1\n", across_sections, 4, 1),
+    ("3 hard 5x5 from 1 with 41 48\n", among_favorites, 3, 2),
+  )
+
+  stderr = "tanks: Puzzle {later} has the same answer as Puzzle {earlier}\n"
+  with_tool(() => {
+    write_plan(plan_text)
+    expect run_command("--book plan.txt") == CommandResult { stdout, stderr }
+    expect run_command("--book plan.txt --out book") == CommandResult { stdout, stderr }
+    for index, page in pages_for(plan_text) { expect read_page(index + 1) == page }
+  })
+}
+
 test "--book refuses other options, even at their defaults, before it reads a plan" with scenarios {
   option =
     each("--size 8", "--grade medium", "--seed 1", "--count 1", "-n 1", "--answers", "--explain")
