@@ -873,7 +873,7 @@ fn pages_in(folder: Str) -> List<Text> {
 test "whenever a folder is replaced, each folder ends up with one whole book or none"
     with scenarios {
   set_time_limit(120s)
-  first_plan = "1 easy 5x5 from 1\n1 easy 5x5 from 2"
+  first_plan = "1 easy 6x6 from 2\n1 medium 6x6 from 2"  // These have the same answer.
   second_plan = each("1 easy 5x5 from 3", "1 easy 5x5 from 3\n".repeat(3))
   (program, operation) = (each("rm", "mv"), each(1..=90))
   (first_book, second_book) = (pages_for(first_plan), pages_for(second_plan))
@@ -894,6 +894,7 @@ test "whenever a folder is replaced, each folder ends up with one whole book or 
 
     if operation == 90 { expect pages_at_pause is none }  // So no operation was left out.
     expect pages_in("book") == if pages_at_pause is none { first_book } else { second_book }
+    expect first.stderr.contains("same answer") == (first.exit_code == 0)
     if first.exit_code != 0 {
       expect first.exit_code == 1 and first.stdout == "" and first.stderr.starts_with("tanks: ")
       expect pages_in("old").is_empty()

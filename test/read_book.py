@@ -29,15 +29,14 @@ Single = namedtuple("Single", "own_steps all_steps seed question key")
 
 
 def run(options):
-    ended = subprocess.run([os.environ["PROGRAM"], *options.split()],
-                           capture_output=True, text=True, check=True)
-    assert not ended.stderr, ended.stderr
-    return ended.stdout
+    return subprocess.run([os.environ["PROGRAM"], *options.split()],
+                          capture_output=True, text=True, check=True)
 
 
 @functools.cache
 def make_alone(grade, size, seed):
-    run(f"--size {size} --grade {grade} --seed {seed} --explain --out alone")
+    ended = run(f"--size {size} --grade {grade} --seed {seed} --explain --out alone")
+    assert not ended.stderr, ended.stderr
     stem = f"alone/{grade}-{size}x{size}-{seed}"
     with open(f"{stem}-steps.txt") as file:
         steps = [line.split()[1] for line in file if line[0].isdigit()]
@@ -65,6 +64,21 @@ def choose(plan):
         sections.append(sorted(section, key=lambda single: single[:3]))
     assert passed_over == {"same", "mirrored"}, "a kind of repeat wasn't tried"
     return sections
+
+
+def warnings_for(keys):
+    """Compares each answer with every one before it."""
+    warnings = ""
+    for at, key in enumerate(keys):
+        earlier = [(other.size, set(other.water)) for other in keys[:at]]
+        answer = key.size, set(key.water)
+        if answer in earlier:
+            first = earlier.index(answer) + 1
+            warnings += f"tanks: Puzzle {at + 1} has the same answer as Puzzle {first}\n"
+            likenesses.add("once before" if earlier.count(answer) == 1 else "more than once")
+        elif (key.size, {(r, key.size - 1 - c) for r, c in key.water}) in earlier:
+            likenesses.add("mirrored")
+    return warnings
 
 
 def paginate(plan, small, large):
@@ -139,7 +153,7 @@ def check_book(plan, folder):
         for count, grade, size, first, *named in plan:
             ending = ["with", *named] if named else []
             print(count, grade, f"{size}x{size}", "from", first, *ending, file=file)
-    listing = run(f"--book plan.txt --out {folder}")
+    ended = run(f"--book plan.txt --out {folder}")
 
     puzzles = dict(enumerate(((grade, size, single) for (_, grade, size, *_), section
                               in zip(plan, choose(plan)) for single in section), 1))
@@ -147,10 +161,12 @@ def check_book(plan, folder):
     front, back = paginate(plan, 4, 1), paginate(plan, 12, 4)
     own_page = {number: page for page, numbers in enumerate(front, 1) for number in numbers}
     key_page = {n: page for page, numbers in enumerate(back, len(front) + 1) for n in numbers}
-    assert listing == "".join(
+    assert ended.stdout == "".join(
         f"Puzzle {number}: {grade} {size}x{size} No. {single.seed}, page {own_page[number]},"
         f" answer on page {key_page[number]}\n"
         for number, (grade, size, single) in puzzles.items())
+    warnings = warnings_for([single.key for _, _, single in puzzles.values()])
+    assert ended.stderr == warnings, f"{folder}: it warned {ended.stderr!r}, not {warnings!r}"
     names = [f"page-{at + 1:03}.svg" for at in range(len(front + back))]
     assert sorted(os.listdir(folder)) == names
 
@@ -161,6 +177,7 @@ def check_book(plan, folder):
             raise SystemExit(f"{folder}, page {page}: {error!r}")
 
 
-units = {}
+units, likenesses = {}, set()
 check_book(PLAN, "book")
 check_book(PLAN_WITH_FAVORITES, "book-with-favorites")
+assert likenesses == {"once before", "more than once", "mirrored"}, f"only tried {likenesses}"
