@@ -42,6 +42,8 @@
 18. A plan with no favorites makes the same book as it did before there were favorites.
 19. Every plan that made a book still makes the same pages and list, unless it has a comment that goes
     on after a carriage return.
+20. A puzzle gets one warning if it repeats an earlier answer in its book, and otherwise none. It
+    does if it has the same size and wet squares, whatever its tanks. A mirror image doesn't count.
 
 ## Other rules that a user would notice
 - Crooked means that a tank is never a rectangle, so it has at least three squares.
@@ -81,6 +83,8 @@
   still prints the help beside it, as it does beside a value that's out of range.
 - A book's pages are saved from the last to the first. Those that were saved before a failure stay,
   and have to be removed before that folder can take a book.
+- A book's warnings come once all its pages are saved, and before its list. So a run that fails to
+  save gives none.
 - If two runs save books in one folder at once, the later waits for the earlier, and is refused if
   that saved a page. If the folder was replaced meanwhile, the earlier is the one that reached the new
   folder first.

@@ -52,8 +52,8 @@ If they show the same totals in the same tanks, the line says `is the same puzzl
 separate runs aren't compared.
 
 One number may have the same tanks at two grades, as 8 × 8 No. 92 does at easy and medium. `--book`
-passes over those, but not over tanks that are only nearly the same. So give each grade its own range
-of numbers, in a book or in batches that you put together by hand.
+passes over those, but not over tanks that are only nearly the same, which may have the same answer.
+So give each grade its own range of numbers, in a book or in batches that you put together by hand.
 
 ## Making a book
 
@@ -86,6 +86,9 @@ each puzzle. Without `--out`, it only prints. Keep those lines, since no page sh
   lines.
 - In a section, the gentlest comes first: the one with the fewest steps of the grade's own kind
   (width, depth or combination), then the fewest steps in all, then the lowest number.
+- A puzzle with the same size and wet squares as an earlier one stays in the book, and gets a line on
+  standard error that names the earliest: `tanks: Puzzle 4 has the same answer as Puzzle 1`. Favorites
+  count, and mirror images don't. The exit code is still 0, and a run that's refused gives no such line.
 - The A4 puzzle pages come first, and then the answer pages. Each section starts a new page of both.
   Up to 10 × 10, a page holds 4 puzzles or 12 answers. Above that, it holds 1 puzzle or 4 answers.
 - A wrong plan exits with 2, and names its first wrong line. A plan that can't be read exits with 1,
@@ -150,6 +153,8 @@ src/main.stet):
   does, or when the page before is full.
 - Each puzzle is assigned to one page, once, and its key only to the answer page that it names.
 - A puzzle's page is saved only after its key's page has been.
+- The search for repeated answers finds a puzzle just when an earlier one has the same size and wet
+  squares. It finds each once, in the book's order, and names the earliest.
 
 As a plan is read, its favorites are checked against each other. It's proved that this check refuses
 a plan just when two of them have the same tanks, even in a mirror.
@@ -166,8 +171,8 @@ checks, and tries again. It's proved that every puzzle that it keeps meets these
   src/reasoning.stet). Nothing is said of a reader who guesses, or compares several lines at once,
   and such a reader may not need a combination.
 - The same tanks means exactly the same, and a mirror flips from left to right only. So a book or a
-  batch may hold two puzzles with the same answer, in tanks that differ by one square, and nothing
-  warns of it. Easy and medium 6 × 6 No. 2 are such a pair.
+  batch may hold two puzzles with the same answer, in tanks that differ by one square. A book warns of
+  that, but a batch doesn't. Hard 5 × 5 Nos. 41 and 48 have one answer in different tanks.
 - It isn't proved that the search ends, that a section finds enough different tanks, or that the
   program never panics. Hard 5 × 5 repeats the most, and its first 12,000 numbers have 2,350 sets of
   tanks, where a book needs at most 400.
@@ -183,7 +188,7 @@ checks, and tries again. It's proved that every puzzle that it keeps meets these
 - That a number keeps its puzzle from one version to the next. test/kept_numbers.py pins one at every
   size and grade.
 - That each repeat gets its one line on standard error. test/read_repeats.py works out a large
-  batch's warnings again from the text that it prints.
+  batch's warnings again from the text that it prints, and test/read_book.py works out a book's.
 - That a book's pages and lines show what was proved, with no seed, nothing overlapping or within
   10 mm of the edge, and squares to be shaded of at least 5.5 mm. test/read_book.py works out two
   books of 400, one with every size and one with favorites, from puzzles that are made alone, and

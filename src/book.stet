@@ -2,6 +2,8 @@
 import ./contents
 import ./picture { Sheet }
 import ./plan { Plan }
+import ./repeats
+import ./rules
 import ./selection { Pick }
 
 // The book calls it Puzzle `number`.
@@ -106,6 +108,35 @@ pub fn Book.page(self, number: Int) -> Page {
   Page { number, sheet: :answer_key, entries: keys }
 }
 
+// Puzzle `number` has the same answer as Puzzle `earlier_number`.
+pub data RepeatedAnswer { number: Int, earlier_number: Int }
+
+pub fn Book.repeated_answers(self) -> List<RepeatedAnswer> {
+  // No puzzle that a reader could copy from an earlier one is left out.
+  claim every later in @entries {
+    every earlier in @entries {
+      if earlier.number < later.number and has_same_answer(earlier, later) {
+        any repeat in result { repeat.number == later.number }
+      }
+    }
+  }
+
+  claim every repeat in result { names_the_earliest(@entries, repeat) }
+  claim every at in 1..result.size { result[at - 1].number < result[at].number }
+
+  var found = List<RepeatedAnswer>()
+  for at, entry in @entries {
+    answer = entry.pick.puzzle.answer
+    earlier = @entries[..at].first_where(each => {
+      repeats.have_same_water(each.pick.puzzle.answer, answer)
+    }) else continue
+
+    found.push(RepeatedAnswer { number: entry.number, earlier_number: earlier.number })
+  }
+
+  found
+}
+
 // A line for each puzzle, which tells the editor its seed.
 pub fn Book.listing(self) -> Text {
   var text = ""
@@ -116,6 +147,18 @@ pub fn Book.listing(self) -> Text {
   }
 
   text
+}
+
+pub spec fn has_same_answer(one: Entry, other: Entry) -> Bool {
+  rules.has_same_water(one.pick.puzzle.answer, other.pick.puzzle.answer)
+}
+
+// The two puzzles have the same answer, and none before them has it.
+pub spec fn names_the_earliest(entries: [Entry], repeat: RepeatedAnswer) -> Bool {
+  1 <= repeat.earlier_number < repeat.number <= entries.size
+    and every at in 0..repeat.earlier_number {
+      has_same_answer(entries[at], entries[repeat.number - 1]) == (at + 1 == repeat.earlier_number)
+    }
 }
 
 pub spec fn times_shown(page: Page, sheet: Sheet, entry: Entry) -> Int {

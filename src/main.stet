@@ -108,6 +108,10 @@ fn run_book(plan_file: Path, out: Path?) -> u8 {
     Book(planned)
   }
 
+  for repeat in made.repeated_answers() {
+    Log.line("tanks: Puzzle {repeat.number} has the same answer as Puzzle {repeat.earlier_number}")
+  }
+
   io.write_stdout(made.listing())
   0
 }

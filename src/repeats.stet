@@ -1,4 +1,4 @@
-// Finds the puzzles of a batch that repeat an earlier one, and those that a book can't both hold.
+// Finds the puzzles of a batch that repeat an earlier one, and compares those of a book.
 part proofs/repeats
 
 import ./grid { Grid, Square }
@@ -93,6 +93,16 @@ pub fn have_same_tanks(one: Grid, other: Grid) -> Bool {
   claim if rules.copies_tanks(one, other, false) or rules.copies_tanks(one, other, true) { result }
 
   one.size == other.size and (have_same_walls(one, other) or have_mirrored_walls(one, other))
+}
+
+// Whether two answers have the same size and wet squares. A mirror image doesn't count.
+pub fn have_same_water(one: Filling, other: Filling) -> Bool {
+  claim result == rules.has_same_water(one, other)
+
+  one.grid.size == other.grid.size and one.grid.squares.all(square => {
+    twin = other.grid.square_at(square.row, square.column) else panic("the sizes are the same")
+    one.is_wet(square) == other.is_wet(twin)
+  })
 }
 
 fn have_same_walls(one: Grid, other: Grid) -> Bool {

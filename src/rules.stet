@@ -177,6 +177,15 @@ pub spec fn gives_away(one: Filling, other: Filling, is_mirrored: Bool) -> Bool 
   }
 }
 
+// The same squares are wet, whatever the tanks.
+pub spec fn has_same_water(one: Filling, other: Filling) -> Bool {
+  one.grid.size == other.grid.size and every a in one.grid.squares {
+    every b in other.grid.squares {
+      if a.row == b.row and a.column == b.column { one.is_wet(a) == other.is_wet(b) }
+    }
+  }
+}
+
 // Flipping `other` from left to right gives the walls of `one`.
 pub spec fn has_mirrored_walls(one: Grid, other: Grid) -> Bool {
   one.size == other.size and every a in one.squares {
