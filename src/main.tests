@@ -736,6 +736,46 @@ test "a wrong plan exits with 2, before any section is filled" with scenarios {
   })
 }
 
+// Making these would take far longer than a test may run.
+fn slow_favorites() -> Text {
+  "200 hard 30x30 from 1 with {List.filled_by(200, at => "{at + 1}").join(" ")}\n"
+}
+
+const bad_grade = "tanks: line 2 of the plan: the grade has to be easy, medium or hard\n"
+const in_use = "tanks: the folder already holds page-001.svg, and two books mustn't mix\n"
+
+test "a wrong line is refused before any favorite is made" with scenarios {
+  with_tool(() => {
+    write_plan("{slow_favorites()}1 eazy 6x6 from 1\n")
+    expect run_command("--book plan.txt") == CommandResult { exit_code: 2, stderr: bad_grade }
+  })
+}
+
+test "a folder that's in use is refused before any favorite is made" with scenarios {
+  with_tool(() => {
+    write_plan(slow_favorites())
+    write_file("book/page-001.svg", "<svg/>\n")
+    expect run_command("--book plan.txt --out book")
+      == CommandResult { exit_code: 1, stderr: in_use }
+  })
+}
+
+test "a wrong line is reported first, then a folder in use, and then the same tanks"
+    with scenarios {
+  clash = "2 hard 5x5 from 1 with 4254 4280\n"
+  bad_size = "tanks: line 3 of the plan: the size has to be a square, from 5x5 to 30x30\n"
+  with_tool(() => {
+    write_file("book/page-001.svg", "<svg/>\n")
+    write_plan("{clash}\n1 easy 6x7 from 1\n")
+    expect run_command("--book plan.txt --out book")
+      == CommandResult { exit_code: 2, stderr: bad_size }
+
+    write_plan(clash)
+    expect run_command("--book plan.txt --out book")
+      == CommandResult { exit_code: 1, stderr: in_use }
+  })
+}
+
 test "a comment can't hide a section behind a carriage return" with scenarios {
   stderr = "tanks: line 2 of the plan: a comment can't go on after a carriage return\n"
   with_tool(() => {
