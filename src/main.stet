@@ -93,6 +93,11 @@ fn save_file(folder: Path, name: Str, contents: Str) {
 }
 
 fn run_book(plan_file: Path, out: Path?) -> u8 {
+  // Nobody waits for a puzzle to hear of a wrong line, or of a folder that's in use.
+  claim before maker.make(_, _, _) {
+    plan.parse returned _ and (out is none or book_folder.refuse_if_in_use returned _)
+  }
+
   // Options can't tell a default from the same value given, so the command line is read again.
   _ = cli.parse<BookOptions>("tanks", Env.args().map(word => word[..])) catch e {
     return cli.report(cli.invalid("tanks", "--book can't be used with {e.name}"))
