@@ -1,10 +1,7 @@
 # Notes
 
 ## Open questions
-- What should happen when two favorites have the same tanks, even in a mirror, or two sections name
-  the same puzzle? No book can keep both rule 12 and rule 17 then, and the ticket doesn't say. For
-  now the plan is wrong, at the later favorite's line, and the message names both, so that the editor
-  chooses which to keep.
+None.
 
 ## Rules that must always hold
 1. The water in the answer stands level: in a tank, every square level with or below a wet square is
@@ -44,6 +41,9 @@
     on after a carriage return.
 20. A puzzle gets one warning if it repeats an earlier answer in its book, and otherwise none. It
     does if it has the same size and wet squares, whatever its tanks. A mirror image doesn't count.
+21. A wrong line, a plan with no sections and a folder that already holds a page are each refused
+    before any puzzle is made. Only two favorites with the same tanks may wait for puzzles, and they're
+    reported last. A wrong plan creates no folder.
 
 ## Other rules that a user would notice
 - Crooked means that a tank is never a rectangle, so it has at least three squares.
@@ -77,8 +77,8 @@
 - All of a book's favorites are taken before any other puzzle. So a section passes over the tanks of
   a favorite even if a later section names it, and adding a favorite can change an earlier section.
 - A number that's written twice after one `with` is one favorite, and counts once.
-- Favorites are made as the plan is read, to compare their tanks. So a wrong line, or a folder that's
-  in use, is only reported once the favorites before it have been made.
+- An `--out` that can't be listed, such as a file, is refused when a folder in use would be. A missing
+  folder is only made once the favorites have been compared, so a failure to make it comes after that.
 - `--book` refuses another option even if it has its default value, as `--size 8` does. But `--help`
   still prints the help beside it, as it does beside a value that's out of range.
 - A book's pages are saved from the last to the first. Those that were saved before a failure stay,

@@ -91,9 +91,12 @@ each puzzle. Without `--out`, it only prints. Keep those lines, since no page sh
   count, and mirror images don't. The exit code is still 0, and a run that's refused gives no such line.
 - The A4 puzzle pages come first, and then the answer pages. Each section starts a new page of both.
   Up to 10 × 10, a page holds 4 puzzles or 12 answers. Above that, it holds 1 puzzle or 4 answers.
-- A wrong plan exits with 2, and names its first wrong line. A plan that can't be read exits with 1,
-  and so does a folder that already holds a name beginning with `page-`. None of these saves
-  anything.
+- A plan that can't be read exits with 1. Otherwise a run is refused for the first of these that
+  applies. Only the third waits for puzzles to be made, and none saves anything or makes a folder.
+  1. The first line that's wrong for any reason but its favorites' tanks, or a plan with no sections
+     (exit 2).
+  2. A folder that already holds a name beginning with `page-` (exit 1).
+  3. Two favorites with the same tanks (exit 2).
 - The folder is checked again once the book is made, and the book goes to whichever folder has that
   name then. If there's none, it's made again. If it has gained a name beginning with `page-`, the run
   saves no page, prints no list, says why, and exits with 1.
@@ -140,8 +143,7 @@ is only tested.
   answer, or the mirror image of its tanks and answer.
 - It gives the first of those three that applies, and the earliest puzzle that it's true of.
 
-**Proved,** of a book (src/plan.stet, src/contents.stet, src/book.stet and `save_book` in
-src/main.stet):
+**Proved,** of a book (src/plan.stet, src/contents.stet, src/book.stet and src/main.stet):
 - No two puzzles have the same tanks, even in a mirror.
 - Each section has its count, and each puzzle is the one that its size, grade and number make alone.
 - Each favorite is in the section that names it.
@@ -155,9 +157,12 @@ src/main.stet):
 - A puzzle's page is saved only after its key's page has been.
 - The search for repeated answers finds a puzzle just when an earlier one has the same size and wet
   squares. It finds each once, in the book's order, and names the earliest.
+- No puzzle is made until the plan's lines have been read, and any folder has been checked for pages.
+  No page is saved without another such check after the book is made. That the checks look in the
+  right folder is only tested.
 
-As a plan is read, its favorites are checked against each other. It's proved that this check refuses
-a plan just when two of them have the same tanks, even in a mirror.
+Before the sections are filled, the favorites are checked against each other. It's proved that this
+check refuses a plan just when two of them have the same tanks, even in a mirror.
 
 **Checked on every call,** as each puzzle is made. The search throws away whatever fails one of these
 checks, and tries again. It's proved that every puzzle that it keeps meets these rules.
@@ -197,6 +202,6 @@ checks, and tries again. It's proved that every puzzle that it keeps meets these
 - That two books never mix in a folder, even if they're saved at the same time, or the folder is
   removed or renamed at any point in a run. test/replaced_folder.py also copies pages in while a book
   is being made.
-- The options, the plan's format and the exit codes.
+- The options, the plan's format, the exit codes and the order of refusals.
 - That a saved file is whole, and a puzzle is never saved without its key, even after a kill, a power
   cut or a full disk.

@@ -1,5 +1,5 @@
 fn pages_for(text: Str) -> List<(Int, Int)> {
-  Book(plan.parse(text)).entries.map(entry => (entry.page, entry.answer_page))
+  Book(Plan(plan.parse(text))).entries.map(entry => (entry.page, entry.answer_page))
 }
 
 test "a section that fills its last page leaves no empty page after it" {

@@ -7,6 +7,12 @@ pub data FolderInUse { page_name: Text }
 // are saved through `folder`, and never by path.
 pub type Reserved { pub readonly folder: io.Folder, lock: io.Lock }
 
+// Looks at the folder without making it, and without waiting for another run.
+pub fn check(path: Path) {
+  names = io.list_names(path) catch io.Error { reason: :missing, .. } { [] }
+  refuse_if_in_use(names)
+}
+
 // Makes the folder if it's missing, and waits for any other run that has reserved it.
 pub fn reserve(path: Path) -> Reserved {
   loop {

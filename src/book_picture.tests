@@ -35,7 +35,7 @@ test "squares to be shaded are at least 5.5 mm wide" {
 }
 
 test "a page has its own puzzles or keys, with their labels, and no seed" {
-  made = Book(plan.parse("5 medium 6x6 from 987654"))
+  made = Book(plan.Plan(plan.parse("5 medium 6x6 from 987654")))
   expect made.page_count() == 3
   [full, part_filled, answers] =
     [1, 2, 3].map(number => draw(made.page(number))) else panic("there are three")

@@ -6,7 +6,7 @@ import ./book_picture
 import ./maker
 import ./picture
 import ./plain_text
-import ./plan { Plan }
+import ./plan { Plan, WrongPlan }
 import ./puzzle { Grade, Puzzle }
 import ./repeats { Batch }
 import ./shapes { Side }
@@ -103,14 +103,14 @@ fn run_book(plan_file: Path, out: Path?) -> u8 {
     return cli.report(cli.invalid("tanks", "--book can't be used with {e.name}"))
   }
 
-  plan_text = io.read(plan_file)
-  planned = plan.parse(plan_text) catch e { return io.report(2, "tanks: {e}") }
-  made = if out is some(folder) {
-    make_book_in(folder, planned) catch FolderInUse { page_name } {
-      return io.report(1, "tanks: the folder already holds {page_name}, and two books mustn't mix")
+  made = make_book(io.read(plan_file), out) catch e {
+    return match e {
+      WrongPlan(wrong) => io.report(2, "tanks: {wrong}")
+      FolderInUse { page_name } => {
+        io.report(1, "tanks: the folder already holds {page_name}, and two books mustn't mix")
+      }
+      io.Error(failure) => fail failure
     }
-  } else {
-    Book(planned)
   }
 
   for repeat in made.repeated_answers() {
@@ -121,13 +121,18 @@ fn run_book(plan_file: Path, out: Path?) -> u8 {
   0
 }
 
-// A book can take minutes to make, so the folder is checked first, and other runs wait meanwhile.
-fn make_book_in(folder: Path, planned: Plan) -> Book {
+fn make_book(plan_text: [u8], out: Path?) -> Book {
   // Whatever was seen in the folder before the book was made is too old to save by.
   claim before save_page(_, _) {
     after Book.new(_) returned _ { book_folder.refuse_if_in_use returned _ }
   }
 
+  outline = plan.parse(plan_text)
+  folder = out else return Book(Plan(outline))
+  book_folder.check(folder)
+
+  // Reserving the folder creates it, so that waits until the plan is known to be right.
+  planned = Plan(outline)
   reserved = book_folder.reserve(folder)
   made = Book(planned)
   save_book(made, reserved.renewed(folder))

@@ -8,8 +8,12 @@ fn write_plan(text: Str) { write_file("plan.txt", text) }
 
 fn read_page(number: Int) -> Text? { read_file("book/page-{number.zero_pad(3)}.svg") }
 
+fn has_folder() -> Bool {
+  scenarios.main_host().edit_disk(disk => disk.is_folder("book"))
+}
+
 fn pages_for(plan_text: Str) -> List<Text> {
-  made = Book(plan.parse(plan_text))
+  made = Book(Plan(plan.parse(plan_text)))
   List.filled_by(made.page_count(), index => book_picture.draw(made.page(index + 1)))
 }
 
@@ -695,7 +699,7 @@ test "a plan that can't be read exits with 1" with scenarios {
   })
 }
 
-test "a wrong plan exits with 2, before any section is filled" with scenarios {
+test "a wrong plan exits with 2, before any puzzle is made" with scenarios {
   (text, reason) = each(
     (
       "# Sizes\n4 easy 6x6 from 1\n\n4 medium 6x7 from 1\n0 hard 8x8 from 1\n",
@@ -706,10 +710,6 @@ test "a wrong plan exits with 2, before any section is filled" with scenarios {
       "line 3 of the plan: this takes the book over 400 puzzles",
     ),
     ("# Nothing yet\n", "the plan has no sections"),
-    (
-      "# Mirrored\n1 hard 5x5 from 1 with 4254\n1 hard 5x5 from 1 with 4280\n",
-      "line 3 of the plan: No. 4280 repeats the tanks of No. 4254 on line 2",
-    ),
     (
       "2 easy 6x6 from 1 with 50 60\n\n2 hard 8x8 from 1 with 50 60 70\n",
       "line 3 of the plan: there are more favorites than the section's count",
@@ -729,10 +729,24 @@ test "a wrong plan exits with 2, before any section is filled" with scenarios {
     write_plan(text)
     expect run_command("--book plan.txt --out book")
       == CommandResult { exit_code: 2, stderr: "tanks: {reason}\n" }
-    expect read_page(1) is none
+    expect not has_folder()
 
     write_file("book/page-001.svg", "another book")
     expect run_command("--book plan.txt --out book").exit_code == 2
+  })
+}
+
+test "two favorites with the same tanks exit with 2, and make no folder" with scenarios {
+  stderr = "tanks: line 3 of the plan: No. 4280 repeats the tanks of No. 4254 on line 2\n"
+  with_tool(() => {
+    write_plan("# Mirrored\n1 hard 5x5 from 1 with 4254\n1 hard 5x5 from 1 with 4280\n")
+    expect run_command("--book plan.txt {each("", "--out book")}")
+      == CommandResult { exit_code: 2, stderr }
+    expect not has_folder()
+
+    write_file("book/cover.txt", "Tanks, volume 1\n")
+    expect has_folder()
+    expect run_command("--book plan.txt --out book") == CommandResult { exit_code: 2, stderr }
   })
 }
 
@@ -760,6 +774,15 @@ test "a folder that's in use is refused before any favorite is made" with scenar
   })
 }
 
+test "a file in the folder's place is refused before any favorite is made" with scenarios {
+  with_tool(() => {
+    write_plan(slow_favorites())
+    write_file("book", "not a folder")
+    expect run_command("--book plan.txt --out book")
+      == CommandResult { exit_code: 1, stderr: "tanks: \"book\": it isn't a folder\n" }
+  })
+}
+
 test "a wrong line is reported first, then a folder in use, and then the same tanks"
     with scenarios {
   clash = "2 hard 5x5 from 1 with 4254 4280\n"
@@ -781,7 +804,7 @@ test "a comment can't hide a section behind a carriage return" with scenarios {
   with_tool(() => {
     write_plan("2 easy 5x5 from 1\n# Next\r2 easy 6x6 from 1\n")
     expect run_command("--book plan.txt --out book") == CommandResult { exit_code: 2, stderr }
-    expect read_page(1) is none
+    expect not has_folder()
   })
 }
 

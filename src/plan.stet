@@ -20,7 +20,11 @@ pub data Section {
   favorites: List<Int> = [],  // their seeds, each once, from the lowest up
 } where favorites.size <= count
 
-// The favorites are made as the plan is read, since it's wrong if two have the same tanks.
+// A plan as it's written. Reading one makes no puzzle, so its favorites haven't been compared.
+pub type Outline { pub readonly sections: List<Section>, line_numbers: List<Int> }
+  claim @line_numbers.size == @sections.size
+
+// A plan holds its favorites, since it's wrong if two have the same tanks.
 pub type Plan { pub readonly sections: List<Section>, pub readonly favorites: List<Pick> }
   claim has_no_tanks_twice(@favorites) and has_every_favorite(@favorites, @sections)
   claim every pick in @favorites {
@@ -65,8 +69,8 @@ pub WrongPlan is Shown {
 }
 
 // This takes bytes, so that a comment needn't be UTF-8.
-pub fn parse(contents: [u8]) -> Plan {
-  var so_far = Plan { sections: [], favorites: [] }, line_numbers = List<Int>(), total = 0
+pub fn parse(contents: [u8]) -> Outline {
+  var sections = List<Section>(), line_numbers = List<Int>(), total = 0
   lines = (contents.strip_prefix("\u{feff}") else contents).split('\n').list()
   for index, line in lines {
     if line.trim().is_empty() { continue }
@@ -78,13 +82,28 @@ pub fn parse(contents: [u8]) -> Plan {
     section = parse_section(line) catch fault { fail WrongPlan.wrong_line(index + 1, fault) }
     total += section.count
     if total > max_puzzles { fail WrongPlan.wrong_line(index + 1, :too_many) }
+    sections.push(section)
     line_numbers.push(index + 1)
+  }
+
+  if sections.is_empty() { fail WrongPlan.no_sections }
+  Outline { sections, line_numbers }
+}
+
+// Makes the favorites, which can take minutes.
+pub fn Plan.new(outline: Outline) -> Plan {
+  claim if succeeds { result.sections == outline.sections }
+
+  numbers = outline.line_numbers
+  var so_far = Plan { sections: [], favorites: [] }
+  for index, section in outline.sections {
+    invariant so_far.sections == outline.sections[..index]
+
     so_far = so_far.followed_by(section) catch Clash { seed, earlier } {
-      fail WrongPlan.same_tanks(index + 1, seed, line_numbers[earlier.section], earlier.seed)
+      fail WrongPlan.same_tanks(numbers[index], seed, numbers[earlier.section], earlier.seed)
     }
   }
 
-  if so_far.sections.is_empty() { fail WrongPlan.no_sections }
   so_far
 }
 

@@ -146,8 +146,10 @@ test "it names the first wrong line, counting every line" {
   panic("the plan was accepted")
 }
 
+fn plan_of(text: Str) -> Plan { Plan(parse(text)) }
+
 test "it makes each favorite at its own section's size and grade" {
-  expect parse(
+  expect plan_of(
     "2 easy 6x6 from 1 with 9 7\n1 easy 5x5 from 1\n1 medium 7x7 from 1 with 7"
   ).favorites
     == [
@@ -159,9 +161,9 @@ test "it makes each favorite at its own section's size and grade" {
 
 test "two favorites can't have the same tanks, whatever their water or grade, or in a mirror" {
   set_time_limit(120s)
-  expect parse("\n2 hard 5x5 from 1 with 2141 2140") fails :same_tanks(2, 2141, 2, 2140)
-  expect parse("2 hard 5x5 from 1 with 4254 4280") fails :same_tanks(1, 4280, 1, 4254)
-  expect parse("1 easy 8x8 from 1 with 92\n1 medium 8x8 from 1 with 92") fails :same_tanks(
+  expect plan_of("\n2 hard 5x5 from 1 with 2141 2140") fails :same_tanks(2, 2141, 2, 2140)
+  expect plan_of("2 hard 5x5 from 1 with 4254 4280") fails :same_tanks(1, 4280, 1, 4254)
+  expect plan_of("1 easy 8x8 from 1 with 92\n1 medium 8x8 from 1 with 92") fails :same_tanks(
     2,
     92,
     1,
@@ -169,10 +171,10 @@ test "two favorites can't have the same tanks, whatever their water or grade, or
   )
 }
 
-test "a favorite that an earlier section has is the first wrong line, before a later typo" {
-  expect parse(
-    "1 easy 5x5 from 1\n\n1 easy 6x6 from 1 with 7\n2 easy 6x6 from 1 with 7\nwrong too"
-  ) fails :same_tanks(4, 7, 3, 7)
+test "a favorite that an earlier section has makes the plan wrong, but a later typo comes first" {
+  text = "1 easy 5x5 from 1\n\n1 easy 6x6 from 1 with 7\n2 easy 6x6 from 1 with 7\n"
+  expect plan_of(text) fails :same_tanks(4, 7, 3, 7)
+  expect plan_of("{text}wrong too") fails :wrong_line(5, :bad_shape)
 }
 
 test "a plan needs a section" {
