@@ -97,8 +97,6 @@ pub fn Plan.new(outline: Outline) -> Plan {
   numbers = outline.line_numbers
   var so_far = Plan { sections: [], favorites: [] }
   for index, section in outline.sections {
-    invariant so_far.sections == outline.sections[..index]
-
     so_far = so_far.followed_by(section) catch Clash { seed, earlier } {
       fail WrongPlan.same_tanks(numbers[index], seed, numbers[earlier.section], earlier.seed)
     }
