@@ -1,11 +1,11 @@
 // Searches for a puzzle of a given size and grade. The search only proposes: Puzzle.of decides.
 import random { Rng }
 import ./grid { Grid, Square }
+import ./proofs/walls
 import ./puzzle { Grade, Puzzle }
 import ./rules
 import ./shapes { Side }
 import ./solver
-import ./walls
 import ./water { Filling, Level }
 
 // The search is tuned by these. Changing one changes the puzzle that each seed makes.

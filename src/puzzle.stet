@@ -1,6 +1,6 @@
 // A finished puzzle. The only way to get one is to solve it, which also grades it.
-import ./grading
 import ./grid { Line, Square }
+import ./proofs/grading
 import ./reasoning { Step, Technique }
 import ./rules { Shading }
 import ./solver

@@ -1,10 +1,10 @@
 // Proves that the order of the steps doesn't matter: where one reader is stuck for want of a harder
 // technique, every reader is. In each lemma, `stuck` is the first reader's steps.
-import ./grid { Square }
-import ./reasoning { Step, Tally, Technique }
-import ./rules { Shading, is_in }
-import ./water { Clue }
-import ./working { is_marked, is_open }
+import ../grid { Square }
+import ../reasoning { Step, Tally, Technique }
+import ../rules { Shading, is_in }
+import ../water { Clue }
+import ../working { is_marked, is_open }
 
 pub proof fn nobody_finishes(
   stuck: [Step],

@@ -1,6 +1,6 @@
 // Proves that the walls tell a reader which squares share a tank.
-import ./grid { Grid, Square }
-import ./rules
+import ../grid { Grid, Square }
+import ../rules
 
 pub proof fn show_tanks(tanks: Grid) {
   require rules.has_crooked_tanks(tanks)
