@@ -13,18 +13,18 @@ import ./shapes { Side }
 import ./walkthrough
 
 type Seed = Int where it >= 0
-type Count = Int where it >= 1
+type PuzzlesInBatch = Int where it >= 1
 
 // Makes shading puzzles in which crooked tanks hold level water.
 data Options {
-  size: Side = 8,          // squares on each side
+  size: Side = 8,  // squares on each side
   grade: Grade = :medium,  // how hard the puzzles are
-  seed: Seed?,             // the first puzzle's number, which is random if it's left out
-  count: Count = 1,        // how many puzzles to make, with numbers that count up from the seed
-  answers: Bool,           // print each puzzle's answer too
-  explain: Bool,           // print or save the steps that solve each puzzle
-  out: cli.File?,          // save SVG puzzles and answer keys in this folder, instead of printing
-  book: cli.File?,         // make a whole book, from a file of lines like: 12 easy 6x6 from 100
+  seed: Seed?,  // the first puzzle's number, which is random if it's left out
+  count: PuzzlesInBatch = 1,  // how many puzzles to make, with numbers that count up from the seed
+  answers: Bool,  // print each puzzle's answer too
+  explain: Bool,  // print or save the steps that solve each puzzle
+  out: cli.File?,  // save SVG puzzles and answer keys in this folder, instead of printing
+  book: cli.File?,  // make a whole book, from a file of lines like: 12 easy 6x6 from 100
 } where count - 1 <= Int.max_value() - (seed else 0), "--seed is too large for this --count"
 
 Options is cli.Cli {

@@ -92,7 +92,7 @@ pub fn draw_heading(subtitle: Str, grade: Grade) -> Html {
     """
 }
 
-fn draw_water(answer: Filling, frame: Frame, id_suffix: Str = "") -> Html {
+fn draw_water(answer: Filling, frame: Frame, id_suffix: Str) -> Html {
   var pools = List<Html>(), ripples = ""
   for square in answer.grid.squares {
     if not answer.is_wet(square) { continue }
@@ -139,7 +139,7 @@ fn draw_grid(tanks: Grid, frame: Frame, id_suffix: Str) -> Html {
     """
 }
 
-fn draw_totals(shown: Puzzle, frame: Frame, id_suffix: Str = "") -> Html {
+fn draw_totals(shown: Puzzle, frame: Frame, id_suffix: Str) -> Html {
   font_size = (frame.unit * 3 / 5).clamp(7, 40)
   gap = font_size * 9 / 10
   totals: List<Html> = shown.clues.map(clue => {

@@ -8,7 +8,7 @@ fn sample() -> Puzzle {
 const frame = Frame { left: 100, top: 200, unit: 40 }
 
 test "the water covers the wet squares and no others" {
-  water = draw_water(sample().answer, frame).xml()
+  water = draw_water(sample().answer, frame, id_suffix: "").xml()
   expect water.count("<rect") == 4
   for (x, y) in [(140, 240), (180, 240), (100, 280), (140, 280)] {
     expect water.contains("<rect x=\"{x}\" y=\"{y}\" width=\"40\" height=\"40\"")
@@ -29,7 +29,7 @@ test "only the answer key has any blue" {
 }
 
 test "a hidden total isn't drawn" {
-  expect draw_totals(sample(), frame).xml().count("<text") == 4
+  expect draw_totals(sample(), frame, id_suffix: "").xml().count("<text") == 4
 }
 
 test "a grid of any size fits between the heading and the rules" {

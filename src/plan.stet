@@ -9,11 +9,11 @@ import ./shapes { Side }
 const max_puzzles = 400
 const max_first_seed = 999_999_999
 
-type Count = Int where 1 <= it <= max_puzzles
+type PuzzlesInSection = Int where 1 <= it <= max_puzzles
 type FirstSeed = Int where 0 <= it <= max_first_seed
 
 pub data Section {
-  count: Count,
+  count: PuzzlesInSection,
   grade: Grade,
   size: Side,
   first_seed: FirstSeed,
@@ -182,7 +182,7 @@ fn parse_favorites(ending: [Str]) -> List<Int> {
   seeds
 }
 
-fn parse_count(word: Str) -> Count? { Count.of(try word.parse_digits(10)) }
+fn parse_count(word: Str) -> PuzzlesInSection? { PuzzlesInSection.of(try word.parse_digits(10)) }
 
 fn parse_first_seed(word: Str) -> FirstSeed? { FirstSeed.of(try word.parse_digits(10)) }
 

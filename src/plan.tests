@@ -1,6 +1,11 @@
 const sample = Section { count: 12, grade: :easy, size: 6, first_seed: 100 }
 
-test "it reads back any section" (count: Count, grade: Grade, size: Side, first_seed: FirstSeed) {
+test "it reads back any section" (
+  count: PuzzlesInSection,
+  grade: Grade,
+  size: Side,
+  first_seed: FirstSeed,
+) {
   expect parse("{count} {grade.name} {size}x{size} from {first_seed}").sections
     == [Section { count, grade, size, first_seed }]
 }
@@ -8,7 +13,7 @@ test "it reads back any section" (count: Count, grade: Grade, size: Side, first_
 type Seed = Int where it >= 0
 
 test "it reads back any favorites, if the count has room for them" (
-  count: Count,
+  count: PuzzlesInSection,
   seeds: List<Seed>,
 ) {
   line = "{count} easy 6x6 from 1 with {seeds.map(seed => "{seed}").join(" ")}"
