@@ -1,10 +1,11 @@
 // Reads the plan of a book, which has a line such as "12 easy 6x6 from 100" for each section, and
 // makes the favorites that it names.
+import ./grid { max_size }
 import ./maker
 import ./puzzle { Grade }
 import ./repeats
 import ./selection { Pick, has_no_tanks_twice }
-import ./shapes { Side }
+import ./shapes { Side, min_side }
 
 const max_puzzles = 400
 const max_first_seed = 999_999_999
@@ -39,14 +40,14 @@ type Clash { seed: Int, earlier: Pick }
 
 table Fault          | message: LogLine {
   bad_shape          | "expected a section, such as: 12 easy 6x6 from 100"
-  bad_count          | "the count has to be from 1 to 400"
+  bad_count          | "the count has to be from 1 to {max_puzzles}"
   bad_grade          | "the grade has to be easy, medium or hard"
-  bad_size           | "the size has to be a square, from 5x5 to 30x30"
-  bad_seed           | "the first number has to be from 0 to 999999999"
+  bad_size           | "the size has to be a square, from {min_side}x{min_side} to {max_size}x{max_size}"
+  bad_seed           | "the first number has to be from 0 to {max_first_seed}"
   no_favorites       | "expected a number after `with`"
-  bad_favorite       | "a favorite has to be from 0 to 9223372036854775807, in plain digits"
+  bad_favorite       | "a favorite has to be from 0 to {Int.max_value()}, in plain digits"
   too_many_favorites | "there are more favorites than the section's count"
-  too_many           | "this takes the book over 400 puzzles"
+  too_many           | "this takes the book over {max_puzzles} puzzles"
   hidden_line        | "a comment can't go on after a carriage return"
 }
 

@@ -151,6 +151,18 @@ test "it names the first wrong line, counting every line" {
   panic("the plan was accepted")
 }
 
+test "a fault's message gives the limits that were broken" {
+  (fault, message): (Fault, Str) = each(
+    (:bad_count, "the count has to be from 1 to 400"),
+    (:bad_size, "the size has to be a square, from 5x5 to 30x30"),
+    (:bad_seed, "the first number has to be from 0 to 999999999"),
+    (:bad_favorite, "a favorite has to be from 0 to 9223372036854775807, in plain digits"),
+    (:too_many, "this takes the book over 400 puzzles"),
+  )
+
+  expect fault.message.unquoted() == message
+}
+
 fn plan_of(text: Str) -> Plan { Plan(parse(text)) }
 
 test "it makes each favorite at its own section's size and grade" {

@@ -6,7 +6,9 @@ import ./grid { Grid, Square }
 import ./rules { Rectangle }
 
 // A grid under 5 squares wide has no hard puzzle.
-pub type Side = Int where 5 <= it <= grid.max_size
+pub const min_side = 5
+
+pub type Side = Int where min_side <= it <= grid.max_size
 
 const directions = [(-1, 0), (0, -1), (0, 1), (1, 0)]
 
