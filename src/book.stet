@@ -5,9 +5,12 @@ import ./plan { Plan }
 import ./repeats
 import ./rules
 import ./selection { Pick }
+import ./water { Filling }
 
 // The book calls it Puzzle `number`.
 pub data Entry { number: Int, pick: Pick, page: Int, answer_page: Int }
+
+pub fn Entry.answer(self) -> read Filling { @pick.puzzle.answer }
 
 pub type Book { pub readonly entries: List<Entry> }
   claim every at, entry in @entries { entry.number == at + 1 }
@@ -108,14 +111,14 @@ pub fn Book.page(self, number: Int) -> Page {
   Page { number, sheet: :answer_key, entries: keys }
 }
 
-// Puzzle `number` has the same answer as Puzzle `earlier_number`.
-pub data RepeatedAnswer { number: Int, earlier_number: Int }
+// Puzzle `number` has the same water as Puzzle `earlier_number`.
+pub data RepeatedWater { number: Int, earlier_number: Int }
 
-pub fn Book.repeated_answers(self) -> List<RepeatedAnswer> {
+pub fn Book.repeated_water(self) -> List<RepeatedWater> {
   // No puzzle that a reader could copy from an earlier one is left out.
   claim every later in @entries {
     every earlier in @entries {
-      if earlier.number < later.number and has_same_answer(earlier, later) {
+      if earlier.number < later.number and rules.has_same_water(earlier.answer(), later.answer()) {
         any repeat in result { repeat.number == later.number }
       }
     }
@@ -124,14 +127,13 @@ pub fn Book.repeated_answers(self) -> List<RepeatedAnswer> {
   claim every repeat in result { names_the_earliest(@entries, repeat) }
   claim every at in 1..result.size { result[at - 1].number < result[at].number }
 
-  var found = List<RepeatedAnswer>()
+  var found = List<RepeatedWater>()
   for at, entry in @entries {
-    answer = entry.pick.puzzle.answer
     earlier = @entries[..at].first_where(each => {
-      repeats.have_same_water(each.pick.puzzle.answer, answer)
+      repeats.have_same_water(each.answer(), entry.answer())
     }) else continue
 
-    found.push(RepeatedAnswer { number: entry.number, earlier_number: earlier.number })
+    found.push(RepeatedWater { number: entry.number, earlier_number: earlier.number })
   }
 
   found
@@ -149,15 +151,12 @@ pub fn Book.listing(self) -> Text {
   text
 }
 
-pub spec fn has_same_answer(one: Entry, other: Entry) -> Bool {
-  rules.has_same_water(one.pick.puzzle.answer, other.pick.puzzle.answer)
-}
-
-// The two puzzles have the same answer, and none before them has it.
-pub spec fn names_the_earliest(entries: [Entry], repeat: RepeatedAnswer) -> Bool {
+// The two puzzles have the same water, and none before them has it.
+pub spec fn names_the_earliest(entries: [Entry], repeat: RepeatedWater) -> Bool {
   1 <= repeat.earlier_number < repeat.number <= entries.size
     and every at in 0..repeat.earlier_number {
-      has_same_answer(entries[at], entries[repeat.number - 1]) == (at + 1 == repeat.earlier_number)
+      rules.has_same_water(entries[at].answer(), entries[repeat.number - 1].answer())
+        == (at + 1 == repeat.earlier_number)
     }
 }
 

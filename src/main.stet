@@ -113,7 +113,7 @@ fn run_book(plan_file: Path, out: Path?) -> u8 {
     }
   }
 
-  for repeat in made.repeated_answers() {
+  for repeat in made.repeated_water() {
     Log.line("tanks: Puzzle {repeat.number} has the same answer as Puzzle {repeat.earlier_number}")
   }
 

@@ -7,10 +7,10 @@ import ./rules
 import ./water { Filling }
 
 // How a puzzle repeats another, from the closest likeness to the loosest.
-pub table Likeness | wording: LogLine {
-  same_puzzle      | "is the same puzzle as"
-  same_answer      | "has the same tanks and answer as"
-  mirror_image     | "is a mirror image of"
+pub table Likeness     | wording: LogLine {
+  same_puzzle          | "is the same puzzle as"
+  same_tanks_and_water | "has the same tanks and answer as"
+  mirror_image         | "is a mirror image of"
 }
 
 pub data Repeat { likeness: Likeness, earlier_number: Int }
@@ -19,21 +19,21 @@ pub data Repeat { likeness: Likeness, earlier_number: Int }
 // their tanks differently, or give an empty tank different levels.
 data Walls { above: Bool, left: Bool }
 data Question { walls: List<Walls>, totals: List<Size?> }
-data Answer { walls: List<Walls>, water: List<Bool> }
+data TanksAndWater { walls: List<Walls>, water: List<Bool> }
 
 pub data Numbered { puzzle: Puzzle, number: Int }
 
-// The number of the earliest puzzle with each question, and with each answer.
+// The number of the earliest puzzle with each question, and with each set of tanks and water.
 pub type Batch {
   first_by_question: Map<Question, Int> = Map(),
-  first_by_answer: Map<Answer, Int> = Map(),
+  first_by_tanks_and_water: Map<TanksAndWater, Int> = Map(),
   pub readonly added: ProofOnly<List<Numbered>> = proof_only([]),
 }
   claim every question: Question {
     @first_by_question.get(question) == first_asking(@added, question)
   }
-  claim every answer: Answer {
-    @first_by_answer.get(answer) == first_answered(@added, answer)
+  claim every shown: TanksAndWater {
+    @first_by_tanks_and_water.get(shown) == first_showing(@added, shown)
   }
 
 pub fn Batch.new() -> Batch {
@@ -57,7 +57,7 @@ pub fn Batch.add(edit self, made: Puzzle, number: Int) -> Repeat? {
       }
   }
 
-  // An editor who trusts the silence never prints a puzzle whose answer a reader already has.
+  // An editor who trusts the silence never prints tanks and water that a reader already has.
   claim every earlier in old @added {
     every is_mirrored: Bool {
       if rules.gives_away(earlier.puzzle.answer, made.answer, is_mirrored) { result is not none }
@@ -68,12 +68,12 @@ pub fn Batch.add(edit self, made: Puzzle, number: Int) -> Repeat? {
 
   proof look_up(@added, made)
   question = question_of(made)
-  answer = answer_of(made.answer)
+  shown = tanks_and_water_of(made.answer)
   repeat = if @first_by_question.get(question) is some(earlier_number) {
     Repeat { likeness: :same_puzzle, earlier_number }
-  } else if @first_by_answer.get(answer) is some(earlier_number) {
-    Repeat { likeness: :same_answer, earlier_number }
-  } else if @first_by_answer.get(mirrored_answer_of(made.answer)) is some(earlier_number) {
+  } else if @first_by_tanks_and_water.get(shown) is some(earlier_number) {
+    Repeat { likeness: :same_tanks_and_water, earlier_number }
+  } else if @first_by_tanks_and_water.get(mirror_image_of(made.answer)) is some(earlier_number) {
     Repeat { likeness: :mirror_image, earlier_number }
   } else {
     none
@@ -82,7 +82,7 @@ pub fn Batch.add(edit self, made: Puzzle, number: Int) -> Repeat? {
   // A repeat is remembered too, since a later puzzle may be closer to it than to the one it
   // repeats.
   _ = @first_by_question.get_or_insert(question, number)
-  _ = @first_by_answer.get_or_insert(answer, number)
+  _ = @first_by_tanks_and_water.get_or_insert(shown, number)
   @added = proof_only(@added + [Numbered { puzzle: made, number }])
   repeat
 }
@@ -121,7 +121,7 @@ spec fn first_like(puzzles: [Numbered], likeness: Likeness, later: Puzzle) -> In
 spec fn is_like(likeness: Likeness, earlier: Puzzle, later: Puzzle) -> Bool {
   match likeness {
     :same_puzzle => rules.is_same_puzzle(earlier, later)
-    :same_answer => rules.is_same_answer(earlier.answer, later.answer)
+    :same_tanks_and_water => rules.has_same_tanks_and_water(earlier.answer, later.answer)
     :mirror_image => rules.is_mirror_image(earlier.answer, later.answer)
   }
 }
@@ -131,18 +131,21 @@ fn question_of(made: Puzzle) -> Question {
   Question { walls: walls_of(tanks), totals: tanks.lines().map(line => made.shown_total(line)) }
 }
 
-fn answer_of(filling: Filling) -> Answer {
+fn tanks_and_water_of(filling: Filling) -> TanksAndWater {
   tanks = filling.grid
-  Answer { walls: walls_of(tanks), water: tanks.squares.map(square => filling.is_wet(square)) }
+  TanksAndWater {
+    walls: walls_of(tanks),
+    water: tanks.squares.map(square => filling.is_wet(square)),
+  }
 }
 
-fn mirrored_answer_of(filling: Filling) -> Answer {
+fn mirror_image_of(filling: Filling) -> TanksAndWater {
   tanks = filling.grid
   opposites = tanks.squares.map(square => {
     tanks.square_at(square.row, tanks.size - 1 - square.column) else panic("it's in the same row")
   })
 
-  Answer {
+  TanksAndWater {
     walls: tanks.squares.map(square => mirrored_walls_at(tanks, square)),
     water: opposites.map(square => filling.is_wet(square)),
   }

@@ -21,7 +21,7 @@ fn repeats_in(puzzles: [Puzzle]) -> List<(Likeness, Int)?> {
 test "it makes no difference how the tanks are numbered, or the totals ordered" {
   first = puzzle_of("abb aBB AAc")
   expect repeats_in([first, puzzle_of("caa cAA CCb", columns + rows)]) == [none, (:same_puzzle, 1)]
-  expect repeats_in([first, puzzle_of("caa cAA CCb", rows)]) == [none, (:same_answer, 1)]
+  expect repeats_in([first, puzzle_of("caa cAA CCb", rows)]) == [none, (:same_tanks_and_water, 1)]
 }
 
 test "it makes no difference which level an empty tank is given" {
@@ -42,10 +42,10 @@ test "the closest likeness wins, even to a repeat, and then the earliest puzzle"
   between = puzzle_of("abb aBB AAc", rows + [:column(0)])
   expect repeats_in([full, sparse, sparse, sparse, between, full]) == [
     none,
-    (:same_answer, 1),
+    (:same_tanks_and_water, 1),
     (:same_puzzle, 2),
     (:same_puzzle, 2),
-    (:same_answer, 1),
+    (:same_tanks_and_water, 1),
     (:same_puzzle, 1),
   ]
 }
@@ -78,14 +78,15 @@ test "a grid that's turned, or flipped from top to bottom, isn't a repeat" {
 
 test "a symmetrical puzzle doesn't repeat itself, and its repeat isn't called a mirror image" {
   sketch = "aba AAA CCC"
-  expect repeats_in([puzzle_of(sketch), puzzle_of(sketch, rows)]) == [none, (:same_answer, 1)]
+  expect repeats_in([puzzle_of(sketch), puzzle_of(sketch, rows)])
+    == [none, (:same_tanks_and_water, 1)]
 }
 
-test "the same answer wins over an earlier mirror image" {
+test "the same tanks and water win over an earlier mirror image" {
   left = puzzle_of("abb aBB AAc")
   right = puzzle_of("aab AAb cBB")
   expect repeats_in([left, puzzle_of("abb aBB AAc", rows), right, puzzle_of("aab AAb cBB", rows)])
-    == [none, (:same_answer, 1), (:mirror_image, 1), (:same_answer, 3)]
+    == [none, (:same_tanks_and_water, 1), (:mirror_image, 1), (:same_tanks_and_water, 3)]
 }
 
 test "tanks are the same in a mirror, and however they're numbered" {

@@ -133,7 +133,7 @@ pub spec fn is_same_puzzle(one: Puzzle, other: Puzzle) -> Bool {
   }
 }
 
-pub spec fn is_same_answer(one: Filling, other: Filling) -> Bool {
+pub spec fn has_same_tanks_and_water(one: Filling, other: Filling) -> Bool {
   has_same_walls(one.grid, other.grid) and every a in one.grid.squares {
     every b in other.grid.squares {
       if a.row == b.row and a.column == b.column { one.is_wet(a) == other.is_wet(b) }

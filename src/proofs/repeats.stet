@@ -5,14 +5,15 @@ spec fn first_asking(puzzles: [Numbered], question: Question) -> Int? {
   puzzles.first_where(each => question_of(each.puzzle) == question)?.number
 }
 
-spec fn first_answered(puzzles: [Numbered], answer: Answer) -> Int? {
-  puzzles.first_where(each => answer_of(each.puzzle.answer) == answer)?.number
+spec fn first_showing(puzzles: [Numbered], shown: TanksAndWater) -> Int? {
+  puzzles.first_where(each => tanks_and_water_of(each.puzzle.answer) == shown)?.number
 }
 
 proof fn look_up(puzzles: [Numbered], later: Puzzle) {
   claim first_asking(puzzles, question_of(later)) == first_like(puzzles, :same_puzzle, later)
-  claim first_answered(puzzles, answer_of(later.answer)) == first_like(puzzles, :same_answer, later)
-  claim first_answered(puzzles, mirrored_answer_of(later.answer))
+  claim first_showing(puzzles, tanks_and_water_of(later.answer))
+    == first_like(puzzles, :same_tanks_and_water, later)
+  claim first_showing(puzzles, mirror_image_of(later.answer))
     == first_like(puzzles, :mirror_image, later)
 
   prove every each in puzzles {
@@ -22,17 +23,17 @@ proof fn look_up(puzzles: [Numbered], later: Puzzle) {
   }
 
   prove every each in puzzles {
-    (answer_of(each.puzzle.answer) == answer_of(later.answer))
-      == is_like(:same_answer, each.puzzle, later)
+    (tanks_and_water_of(each.puzzle.answer) == tanks_and_water_of(later.answer))
+      == is_like(:same_tanks_and_water, each.puzzle, later)
   } by {
-    answers_match(each.puzzle.answer, later.answer)
+    tanks_and_water_match(each.puzzle.answer, later.answer)
   }
 
   prove every each in puzzles {
-    (answer_of(each.puzzle.answer) == mirrored_answer_of(later.answer))
+    (tanks_and_water_of(each.puzzle.answer) == mirror_image_of(later.answer))
       == is_like(:mirror_image, each.puzzle, later)
   } by {
-    mirrored_answers_match(each.puzzle.answer, later.answer)
+    mirror_images_match(each.puzzle.answer, later.answer)
   }
 }
 
@@ -51,17 +52,18 @@ proof fn questions_match(one: Puzzle, other: Puzzle) {
   }
 }
 
-proof fn answers_match(one: Filling, other: Filling) {
-  claim (answer_of(one) == answer_of(other)) == rules.is_same_answer(one, other)
+proof fn tanks_and_water_match(one: Filling, other: Filling) {
+  claim (tanks_and_water_of(one) == tanks_and_water_of(other))
+    == rules.has_same_tanks_and_water(one, other)
 
   walls_match(one.grid, other.grid)
 }
 
-proof fn mirrored_answers_match(one: Filling, other: Filling) {
-  claim (answer_of(one) == mirrored_answer_of(other)) == rules.is_mirror_image(one, other)
+proof fn mirror_images_match(one: Filling, other: Filling) {
+  claim (tanks_and_water_of(one) == mirror_image_of(other)) == rules.is_mirror_image(one, other)
 }
 
 proof fn copies_are_alike(one: Filling, other: Filling) {
-  claim if rules.gives_away(one, other, false) { rules.is_same_answer(one, other) }
+  claim if rules.gives_away(one, other, false) { rules.has_same_tanks_and_water(one, other) }
   claim if rules.gives_away(one, other, true) { rules.is_mirror_image(one, other) }
 }
