@@ -137,13 +137,13 @@ src/working.stet define):
   can't finish a hard puzzle without a combination, or a medium one with only counts and widths.
 - An easy puzzle shows every total.
 
-**Proved,** of the search for repeats in a batch (src/repeats.stet). That every puzzle is given to it
+**Proved,** of the search for repeats in a batch (src/batch_repeats.stet). That every puzzle is given to it
 is only tested.
 - It reports a puzzle just when an earlier one has the same tanks and totals, the same tanks and
   answer, or the mirror image of its tanks and answer.
 - It gives the first of those three that applies, and the earliest puzzle that it's true of.
 
-**Proved,** of a book (src/plan.stet, src/contents.stet, src/book.stet and src/main.stet):
+**Proved,** of a book (src/plan.stet, src/contents.stet, src/book.stet, src/book_repeats.stet and src/main.stet):
 - No two puzzles have the same tanks, even in a mirror.
 - Each section has its count, and each puzzle is the one that its size, grade and number make alone.
 - Each favorite is in the section that names it.

@@ -2,8 +2,6 @@
 import ./contents
 import ./picture { Sheet }
 import ./plan { Plan }
-import ./repeats
-import ./rules
 import ./selection { Pick }
 import ./water { Filling }
 
@@ -111,34 +109,6 @@ pub fn Book.page(self, number: Int) -> Page {
   Page { number, sheet: :answer_key, entries: keys }
 }
 
-// Puzzle `number` has the same water as Puzzle `earlier_number`.
-pub data RepeatedWater { number: Int, earlier_number: Int }
-
-pub fn Book.repeated_water(self) -> List<RepeatedWater> {
-  // No puzzle that a reader could copy from an earlier one is left out.
-  claim every later in @entries {
-    every earlier in @entries {
-      if earlier.number < later.number and rules.has_same_water(earlier.answer(), later.answer()) {
-        any repeat in result { repeat.number == later.number }
-      }
-    }
-  }
-
-  claim every repeat in result { names_the_earliest(@entries, repeat) }
-  claim every at in 1..result.size { result[at - 1].number < result[at].number }
-
-  var found = List<RepeatedWater>()
-  for at, entry in @entries {
-    earlier = @entries[..at].first_where(each => {
-      repeats.have_same_water(each.answer(), entry.answer())
-    }) else continue
-
-    found.push(RepeatedWater { number: entry.number, earlier_number: earlier.number })
-  }
-
-  found
-}
-
 // A line for each puzzle, which tells the editor its seed.
 pub fn Book.listing(self) -> Text {
   var text = ""
@@ -149,15 +119,6 @@ pub fn Book.listing(self) -> Text {
   }
 
   text
-}
-
-// The two puzzles have the same water, and none before them has it.
-pub spec fn names_the_earliest(entries: [Entry], repeat: RepeatedWater) -> Bool {
-  1 <= repeat.earlier_number < repeat.number <= entries.size
-    and every at in 0..repeat.earlier_number {
-      rules.has_same_water(entries[at].answer(), entries[repeat.number - 1].answer())
-        == (at + 1 == repeat.earlier_number)
-    }
 }
 
 pub spec fn times_shown(page: Page, sheet: Sheet, entry: Entry) -> Int {

@@ -1,14 +1,14 @@
 // Chooses the puzzles of a book, and puts them in order.
 part proofs/contents
 
+import ./comparison
 import ./grid { Grid }
 import ./maker
 import ./plan { Plan, Section, has_every_favorite, is_favorite, is_from_plan }
 import ./puzzle { Grade, Puzzle }
-import ./repeats
 import ./rules
-import ./shapes { Side }
 import ./selection { Pick, has_no_tanks_twice, looks_new }
+import ./shapes { Side }
 
 // All that a puzzle depends on.
 pub data Recipe { size: Side, grade: Grade, seed: Int }
@@ -107,7 +107,7 @@ fn fill_sections(planned: Plan) -> List<Pick> {
       if not tried.has(recipe) {
         tried.add(recipe)
         made = maker.make(section.size, section.grade, seed)
-        if not picks.any(taken => repeats.have_same_tanks(taken.tanks(), made.answer.grid)) {
+        if not picks.any(taken => comparison.have_same_tanks(taken.tanks(), made.answer.grid)) {
           picks.push(Pick { section: index, seed, puzzle: made })
           wanted -= 1
         }

@@ -1,14 +1,15 @@
 import cli
 import io
+import ./batch_repeats { Batch }
 import ./book { Book, Page }
 import ./book_folder { FolderInUse, Reserved }
 import ./book_picture
+import ./book_repeats
 import ./maker
 import ./picture
 import ./plain_text
 import ./plan { Plan, WrongPlan }
 import ./puzzle { Grade, Puzzle }
-import ./repeats { Batch }
 import ./shapes { Side }
 import ./walkthrough
 
@@ -113,7 +114,7 @@ fn run_book(plan_file: Path, out: Path?) -> u8 {
     }
   }
 
-  for repeat in made.repeated_water() {
+  for repeat in book_repeats.find(made) {
     Log.line("tanks: Puzzle {repeat.number} has the same answer as Puzzle {repeat.earlier_number}")
   }
 

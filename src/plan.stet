@@ -1,9 +1,9 @@
 // Reads the plan of a book, which has a line such as "12 easy 6x6 from 100" for each section, and
 // makes the favorites that it names.
+import ./comparison
 import ./grid { max_size }
 import ./maker
 import ./puzzle { Grade }
-import ./repeats
 import ./selection { Pick, has_no_tanks_twice }
 import ./shapes { Side, min_side }
 
@@ -113,9 +113,12 @@ fn Plan.followed_by(take self, section: Section) -> Plan {
   claim if fails {
     any at, seed in section.favorites {
       tanks = maker.make(section.size, section.grade, seed).answer.grid
-      (any earlier in old @favorites { repeats.have_same_tanks(earlier.tanks(), tanks) })
+      (any earlier in old @favorites { comparison.have_same_tanks(earlier.tanks(), tanks) })
         or (any other in section.favorites[..at] {
-          repeats.have_same_tanks(maker.make(section.size, section.grade, other).answer.grid, tanks)
+          comparison.have_same_tanks(
+            maker.make(section.size, section.grade, other).answer.grid,
+            tanks,
+          )
         })
     }
   }
@@ -141,7 +144,9 @@ fn Plan.followed_by(take self, section: Section) -> Plan {
 
     made = maker.make(section.size, section.grade, seed)
     for earlier in favorites {
-      if repeats.have_same_tanks(earlier.tanks(), made.answer.grid) { fail Clash { seed, earlier } }
+      if comparison.have_same_tanks(earlier.tanks(), made.answer.grid) {
+        fail Clash { seed, earlier }
+      }
     }
 
     favorites.push(Pick { section: index, seed, puzzle: made })

@@ -1,7 +1,8 @@
-// Finds the puzzles of a batch that repeat an earlier one, and compares those of a book.
-part proofs/repeats
+// Finds the puzzles of a batch that repeat an earlier one.
+part proofs/batch_repeats
 
-import ./grid { Grid, Square }
+import ./comparison { Walls, mirrored_walls_of, walls_of }
+import ./grid { Grid }
 import ./puzzle { Puzzle }
 import ./rules
 import ./water { Filling }
@@ -15,9 +16,7 @@ pub table Likeness     | wording: LogLine {
 
 pub data Repeat { likeness: Likeness, earlier_number: Int }
 
-// Puzzles are compared by what a reader sees, in reading order. Two that look alike may number
-// their tanks differently, or give an empty tank different levels.
-data Walls { above: Bool, left: Bool }
+// What a reader sees of a puzzle and of its key, in reading order.
 data Question { walls: List<Walls>, totals: List<Size?> }
 data TanksAndWater { walls: List<Walls>, water: List<Bool> }
 
@@ -87,32 +86,6 @@ pub fn Batch.add(edit self, made: Puzzle, number: Int) -> Repeat? {
   repeat
 }
 
-// Whether two grids have the same tanks, as they are or in a mirror.
-pub fn have_same_tanks(one: Grid, other: Grid) -> Bool {
-  claim result == (rules.has_same_walls(one, other) or rules.has_mirrored_walls(one, other))
-  claim if rules.copies_tanks(one, other, false) or rules.copies_tanks(one, other, true) { result }
-
-  one.size == other.size and (have_same_walls(one, other) or have_mirrored_walls(one, other))
-}
-
-// Whether two answers have the same size and wet squares. A mirror image doesn't count.
-pub fn have_same_water(one: Filling, other: Filling) -> Bool {
-  claim result == rules.has_same_water(one, other)
-
-  one.grid.size == other.grid.size and one.grid.squares.all(square => {
-    twin = other.grid.square_at(square.row, square.column) else panic("the sizes are the same")
-    one.is_wet(square) == other.is_wet(twin)
-  })
-}
-
-fn have_same_walls(one: Grid, other: Grid) -> Bool {
-  one.squares.all(square => walls_at(one, square) == walls_at(other, square))
-}
-
-fn have_mirrored_walls(one: Grid, other: Grid) -> Bool {
-  one.squares.all(square => walls_at(one, square) == mirrored_walls_at(other, square))
-}
-
 // The number of the earliest of these puzzles that `later` has this likeness to.
 spec fn first_like(puzzles: [Numbered], likeness: Likeness, later: Puzzle) -> Int? {
   puzzles.first_where(each => is_like(likeness, each.puzzle, later))?.number
@@ -146,25 +119,7 @@ fn mirror_image_of(filling: Filling) -> TanksAndWater {
   })
 
   TanksAndWater {
-    walls: tanks.squares.map(square => mirrored_walls_at(tanks, square)),
+    walls: mirrored_walls_of(tanks),
     water: opposites.map(square => filling.is_wet(square)),
-  }
-}
-
-fn walls_of(tanks: Grid) -> List<Walls> { tanks.squares.map(square => walls_at(tanks, square)) }
-
-fn walls_at(tanks: Grid, place: Square) -> Walls {
-  Walls {
-    above: tanks.has_wall_above(place.row, place.column),
-    left: tanks.has_wall_left_of(place.row, place.column),
-  }
-}
-
-// In a mirror, a square's left wall is the one that was on the right of the square opposite it.
-fn mirrored_walls_at(tanks: Grid, place: Square) -> Walls {
-  opposite = tanks.size - 1 - place.column
-  Walls {
-    above: tanks.has_wall_above(place.row, opposite),
-    left: tanks.has_wall_left_of(place.row, opposite + 1),
   }
 }

@@ -1,5 +1,7 @@
 // Why looking a puzzle up in a batch finds just those that it repeats.
-part of repeats
+part of batch_repeats
+
+import ../comparison
 
 spec fn first_asking(puzzles: [Numbered], question: Question) -> Int? {
   puzzles.first_where(each => question_of(each.puzzle) == question)?.number
@@ -38,7 +40,7 @@ proof fn look_up(puzzles: [Numbered], later: Puzzle) {
 }
 
 proof fn walls_match(one: Grid, other: Grid) {
-  claim (walls_of(one) == walls_of(other)) == rules.has_same_walls(one, other)
+  claim (comparison.walls_of(one) == comparison.walls_of(other)) == rules.has_same_walls(one, other)
 }
 
 proof fn questions_match(one: Puzzle, other: Puzzle) {

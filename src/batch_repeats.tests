@@ -1,5 +1,5 @@
 import ./grid { Line }
-import ./sketches { filling_of, grid_of }
+import ./sketches { filling_of }
 
 const rows: List<Line> = [:row(0), :row(1), :row(2)]
 const columns: List<Line> = [:column(0), :column(1), :column(2)]
@@ -87,22 +87,4 @@ test "the same tanks and water win over an earlier mirror image" {
   right = puzzle_of("aab AAb cBB")
   expect repeats_in([left, puzzle_of("abb aBB AAc", rows), right, puzzle_of("aab AAb cBB", rows)])
     == [none, (:same_tanks_and_water, 1), (:mirror_image, 1), (:same_tanks_and_water, 3)]
-}
-
-test "tanks are the same in a mirror, and however they're numbered" {
-  expect have_same_tanks(grid_of("aaa abb ccc"), grid_of(each("bbb bcc aaa", "aaa bba ccc")))
-}
-
-test "tanks aren't the same upside down, with a wall moved, or as a corner of a larger grid" {
-  one = grid_of("aaa abb ccc")
-  other = grid_of(each("ccc abb aaa", "ccc bba aaa", "aaa aab ccc", "aaad abbd cccd dddd"))
-  expect not have_same_tanks(one, other) and not have_same_tanks(other, one)
-}
-
-test "water is the same in other tanks, but not in a mirror, or as a corner of a larger grid" {
-  one = filling_of("abb aBB AAc")
-  expect have_same_water(one, filling_of(each("abb aBB AAc", "acc aBB AAd", "abb aBB DDc")))
-
-  other = filling_of(each("aab AAb cBB", "abb aBB AAC", "abbd aBBd AAcd eeee"))
-  expect not have_same_water(one, other) and not have_same_water(other, one)
 }
