@@ -1,5 +1,4 @@
-import ./book { Book }
-import ./plan
+import ./plans { page_pictures_of }
 
 const ten_mm = 40
 
@@ -35,10 +34,9 @@ test "squares to be shaded are at least 5.5 mm wide" {
 }
 
 test "a page has its own puzzles or keys, with their labels, and no seed" {
-  made = Book(plan.Plan(plan.parse("5 medium 6x6 from 987654")))
-  expect made.page_count() == 3
-  [full, part_filled, answers] =
-    [1, 2, 3].map(number => draw(made.page(number))) else panic("there are three")
+  pages = page_pictures_of("5 medium 6x6 from 987654")
+  expect pages.size == 3
+  [full, part_filled, answers] = pages else panic("there are three")
   for number in 1..=5 {
     expect full.contains(">Puzzle {number}<") == (number < 5)
     expect part_filled.contains(">Puzzle {number}<") == (number == 5)
@@ -46,7 +44,7 @@ test "a page has its own puzzles or keys, with their labels, and no seed" {
   }
 
   expect full.count(">Answer on page 3<") == 4 and part_filled.count(">Answer on page 3<") == 1
-  for index, page in [full, part_filled, answers] {
+  for index, page in pages {
     expect page.contains(">Page {index + 1}<") and page.contains(">medium<")
     expect page.contains("6 × 6") and not page.contains("9876")
     expect page.contains("id=\"water") == (index == 2)

@@ -1,4 +1,6 @@
-fn seeds_for(text: Str) -> List<Int> { choose(Plan(plan.parse(text))).map(pick => pick.seed) }
+import ./plans { plan_of }
+
+fn seeds_for(plan_text: Str) -> List<Int> { choose(plan_of(plan_text)).map(pick => pick.seed) }
 
 test "each section is in its own order, gentlest first" {
   expect seeds_for("6 easy 6x6 from 1\n4 medium 8x8 from 1") == [5, 6, 2, 4, 3, 1, 4, 2, 3, 1]

@@ -1,6 +1,7 @@
 // These tests run the real main on a simulated machine.
 import sim
 import server/scenarios { CommandResult, read_file, run_command, start_command, write_file }
+import ./plans { page_pictures_of }
 
 fn with_tool(scene: fn()) { scenarios.run(main, autostart: false, scene) }
 
@@ -10,11 +11,6 @@ fn read_page(number: Int) -> Text? { read_file("book/page-{number.zero_pad(3)}.s
 
 fn has_folder() -> Bool {
   scenarios.main_host().edit_disk(disk => disk.is_folder("book"))
-}
-
-fn pages_for(plan_text: Str) -> List<Text> {
-  made = Book(Plan(plan.parse(plan_text)))
-  List.filled_by(made.page_count(), index => book_picture.draw(made.page(index + 1)))
 }
 
 test "it prints the puzzle, and the answer only if it's asked to" with scenarios {
@@ -612,7 +608,7 @@ test "a book with favorites is saved like any other" with scenarios {
 
     """
 
-  pages = pages_for(plan_text)
+  pages = page_pictures_of(plan_text)
   with_tool(() => {
     write_plan(plan_text)
     expect run_command("--book plan.txt --out book") == CommandResult { stdout: listing }
@@ -670,7 +666,7 @@ test "a book warns of a repeated answer, and stays as it is" with scenarios {
     write_plan(plan_text)
     expect run_command("--book plan.txt") == CommandResult { stdout, stderr }
     expect run_command("--book plan.txt --out book") == CommandResult { stdout, stderr }
-    for index, page in pages_for(plan_text) { expect read_page(index + 1) == page }
+    for index, page in page_pictures_of(plan_text) { expect read_page(index + 1) == page }
   })
 }
 
@@ -847,7 +843,7 @@ test "a book is saved beside other files, and a second one is refused" with scen
 
     """
 
-  pages = pages_for(plan_text)
+  pages = page_pictures_of(plan_text)
   with_tool(() => {
     write_plan(plan_text)
     write_file("book/cover.txt", "Tanks, volume 1\n")
@@ -888,7 +884,7 @@ test "other names don't keep a book out" with scenarios {
 test "whatever fails, a saved page is whole, and its puzzles have their keys" with scenarios {
   set_time_limit(120s)
   plan_text = "1 easy 5x5 from 1\n1 easy 6x6 from 1"
-  pages = pages_for(plan_text)
+  pages = page_pictures_of(plan_text)
   with_tool(() => {
     write_plan(plan_text)
     ended = simulate(() => run_command("--book plan.txt --out book"))
@@ -939,7 +935,7 @@ test "whenever a folder is replaced, each folder ends up with one whole book or 
   first_plan = "1 easy 6x6 from 2\n1 medium 6x6 from 2"  // These have the same answer.
   second_plan = each("1 easy 5x5 from 3", "1 easy 5x5 from 3\n".repeat(3))
   (program, operation) = (each("rm", "mv"), each(1..=90))
-  (first_book, second_book) = (pages_for(first_plan), pages_for(second_plan))
+  (first_book, second_book) = (page_pictures_of(first_plan), page_pictures_of(second_plan))
   scenarios.run(main, autostart: false, other_programs: clear_folder, () => {
     write_file("first.txt", first_plan)
     write_file("second.txt", second_plan)

@@ -1,3 +1,5 @@
+import ./plans { plan_of }
+
 const sample = Section { count: 12, grade: :easy, size: 6, first_seed: 100 }
 
 test "it reads back any section" (
@@ -162,8 +164,6 @@ test "a fault's message gives the limits that were broken" {
 
   expect fault.message.unquoted() == message
 }
-
-fn plan_of(text: Str) -> Plan { Plan(parse(text)) }
 
 test "it makes each favorite at its own section's size and grade" {
   expect plan_of(
