@@ -2,16 +2,12 @@
 part proofs/contents
 
 import ./comparison
-import ./grid { Grid }
 import ./maker
-import ./plan { Plan, Section, has_every_favorite, is_favorite, is_from_plan }
-import ./puzzle { Grade, Puzzle }
-import ./rules
-import ./selection { Pick, has_no_tanks_twice, looks_new }
-import ./shapes { Side }
-
-// All that a puzzle depends on.
-pub data Recipe { size: Side, grade: Grade, seed: Int }
+import ./plan { Plan, Section }
+import ./selection {
+  Pick, Recipe, has_every_favorite, has_no_tanks_twice, has_tanks_of, is_favorite, is_from_plan,
+  is_in_order, looks_new, own_steps, skips_only_repeats, was_covered,
+}
 
 // Returns the puzzles in the book's order.
 pub fn choose(planned: Plan) -> List<Pick> {
@@ -122,54 +118,4 @@ fn fill_sections(planned: Plan) -> List<Pick> {
 
 fn recipe_of(pick: Pick) -> Recipe {
   Recipe { size: pick.tanks().size, grade: pick.puzzle.grade, seed: pick.seed }
-}
-
-// On its way to a puzzle that isn't a favorite, a section passes over a number only if it has the
-// tanks of a puzzle that was taken before it.
-pub spec fn skips_only_repeats(picks: [Pick], sections: [Section]) -> Bool {
-  every pick in picks {
-    if sections.get(pick.section) is some(section) and not section.favorites.has(pick.seed) {
-      every seed in section.first_seed..pick.seed {
-        was_covered(picks, sections, pick.section, Recipe {
-          size: section.size,
-          grade: section.grade,
-          seed,
-        })
-      }
-    }
-  }
-}
-
-// When the section had tried this puzzle, the book had either it or its tanks. It had every
-// favorite from the start.
-pub spec fn was_covered(picks: [Pick], sections: [Section], section: Int, recipe: Recipe) -> Bool {
-  any taken in picks {
-    (is_favorite(taken, sections)
-        or taken.section < section
-        or (taken.section == section and taken.seed <= recipe.seed))
-      and has_tanks_of(taken, recipe)
-  }
-}
-
-pub spec fn has_tanks_of(taken: Pick, recipe: Recipe) -> Bool {
-  tanks = maker.make(recipe.size, recipe.grade, recipe.seed).answer.grid
-  rules.has_same_walls(taken.tanks(), tanks) or rules.has_mirrored_walls(taken.tanks(), tanks)
-}
-
-pub spec fn is_in_order(one: Pick, next: Pick) -> Bool {
-  if one.section != next.section { return one.section < next.section }
-  if own_steps(one) != own_steps(next) { return own_steps(one) < own_steps(next) }
-  if one.puzzle.steps.size != next.puzzle.steps.size {
-    return one.puzzle.steps.size < next.puzzle.steps.size
-  }
-
-  one.seed <= next.seed
-}
-
-pub spec fn own_steps(pick: Pick) -> Int {
-  match pick.puzzle.grade {
-    :easy => pick.puzzle.steps.count(step => step.technique == :width)
-    :medium => pick.puzzle.steps.count(step => step.technique == :depth)
-    :hard => pick.puzzle.steps.count(step => step.technique == :combination)
-  }
 }

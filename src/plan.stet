@@ -4,7 +4,7 @@ import ./comparison
 import ./grid { max_size }
 import ./maker
 import ./puzzle { Grade }
-import ./selection { Pick, has_no_tanks_twice }
+import ./selection { Pick, has_every_favorite, has_no_tanks_twice, is_favorite, is_from_plan }
 import ./shapes { Side, min_side }
 
 const max_puzzles = 400
@@ -196,26 +196,4 @@ fn parse_size(word: Str) -> Side? {
   (width, some(height)) = word.cut('x') else return none
   side = try width.parse_digits(10)
   if height.parse_digits(10) == side { Side.of(side) } else { none }
-}
-
-// Each seed that a section names is that of a puzzle in that section.
-pub spec fn has_every_favorite(picks: [Pick], sections: [Section]) -> Bool {
-  every index, section in sections {
-    every seed in section.favorites {
-      any pick in picks { pick.section == index and pick.seed == seed }
-    }
-  }
-}
-
-pub spec fn is_favorite(pick: Pick, sections: [Section]) -> Bool {
-  sections.get(pick.section) is some(section) and section.favorites.has(pick.seed)
-}
-
-// It's the puzzle that its section's size and grade make with its seed.
-pub spec fn is_from_plan(pick: Pick, sections: [Section]) -> Bool {
-  sections.get(pick.section) is some(section)
-    and (pick.seed >= section.first_seed or section.favorites.has(pick.seed))
-    and pick.tanks().size == section.size
-    and maker.make(section.size, section.grade, pick.seed) returns _
-    and pick.puzzle == maker.make(section.size, section.grade, pick.seed)
 }
