@@ -1,7 +1,6 @@
 // Numbers the puzzles of a book, and gives each a page for itself and a page for its key.
-import ./contents
+import ./contents { Favorites }
 import ./picture { Sheet }
-import ./plan { Plan }
 import ./selection { Pick }
 import ./water { Filling }
 
@@ -33,15 +32,16 @@ pub table layout(sheet: Sheet, size: Size) -> Layout {
   :answer_key | _      => Layout { columns: 2, rows: 2 }
 }
 
-pub fn Book.new(planned: Plan) -> Book {
-  spec chosen = contents.choose(planned)
+// Makes every puzzle that isn't a favorite, which can take minutes.
+pub fn Book.new(favorites: Favorites) -> Book {
+  spec chosen = contents.choose(favorites)
   claim result.entries.map(entry => entry.pick) == chosen
   claim is_paginated(chosen, :question, 0, result.entries.map(entry => entry.page))
   claim if result.entries.last() is some(last) {
     is_paginated(chosen, :answer_key, last.page, result.entries.map(entry => entry.answer_page))
   }
 
-  picks = contents.choose(planned)
+  picks = contents.choose(favorites)
   pages = paginate(picks, :question, 0)
   answer_pages = paginate(picks, :answer_key, pages.last() else 0)
   entries = List.filled_by(picks.size, at => {

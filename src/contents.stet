@@ -1,4 +1,5 @@
-// Chooses the puzzles of a book, and puts them in order.
+// Chooses the puzzles of a book, and puts them in order. All the favorites are taken first, so that
+// no section can take the tanks that a later one needs.
 part proofs/contents
 
 import ./comparison
@@ -9,9 +10,92 @@ import ./selection {
   is_in_order, looks_new, own_steps, skips_only_repeats, was_covered,
 }
 
-// Returns the puzzles in the book's order.
-pub fn choose(planned: Plan) -> List<Pick> {
-  spec sections = planned.sections
+// A plan's sections, with just their favorites taken.
+pub type Favorites { pub readonly sections: List<Section>, picks: List<Pick> }
+  claim has_no_tanks_twice(@picks) and has_every_favorite(@picks, @sections)
+  claim every pick in @picks {
+    is_favorite(pick, @sections) and is_from_plan(pick, @sections)
+  }
+  claim every index, section in @sections {
+    @picks.count(pick => pick.section == index) == section.favorites.size
+  }
+
+// Two favorites have the same tanks, so no book can hold both, and the plan is wrong.
+pub data SameTanks { line_number: Int, seed: Int, earlier_line_number: Int, earlier_seed: Int }
+
+pub SameTanks is Shown {
+  fn text(self) -> LogLine {
+    earlier: LogLine = "No. {@earlier_seed} on line {@earlier_line_number}"
+    "line {@line_number} of the plan: No. {@seed} repeats the tanks of {earlier}"
+  }
+}
+
+// Makes the favorites, which can take minutes.
+pub fn Favorites.new(planned: Plan) -> Favorites {
+  claim if succeeds { result.sections == planned.sections }
+
+  var so_far = Favorites { sections: [], picks: [] }
+  for section in planned.sections { so_far = so_far.followed_by(section) }
+  so_far
+}
+
+fn Favorites.followed_by(take self, section: Section) -> Favorites {
+  claim if succeeds { result.sections == old @sections + [section] }
+
+  // A section is refused only if one of its favorites has the tanks of another in the plan.
+  claim if fails {
+    any at, seed in section.favorites {
+      tanks = maker.make(section.size, section.grade, seed).answer.grid
+      (any earlier in old @picks { comparison.have_same_tanks(earlier.tanks(), tanks) })
+        or (any other in section.favorites[..at] {
+          comparison.have_same_tanks(
+            maker.make(section.size, section.grade, other).answer.grid,
+            tanks,
+          )
+        })
+    }
+  }
+
+  index = @sections.size
+  spec before = @picks
+  sections = @sections + [section]
+  var picks = take @picks
+  for at, seed in section.favorites {
+    invariant has_no_tanks_twice(picks)
+    invariant picks.size == before.size + at and picks[..before.size] == before
+    invariant every done in 0..at {
+      pick = picks[before.size + done]
+      pick.section == index
+        and pick.seed == section.favorites[done]
+        and is_from_plan(pick, sections)
+    }
+
+    invariant every other in 0..=index {
+      picks.count(pick => pick.section == other)
+        == (if other == index { at } else { sections[other].favorites.size })
+    }
+
+    made = maker.make(section.size, section.grade, seed)
+    for earlier in picks {
+      if comparison.have_same_tanks(earlier.tanks(), made.answer.grid) {
+        fail SameTanks {
+          line_number: section.line_number,
+          seed,
+          earlier_line_number: sections[earlier.section].line_number,
+          earlier_seed: earlier.seed,
+        }
+      }
+    }
+
+    picks.push(Pick { section: index, seed, puzzle: made })
+  }
+
+  Favorites { sections, picks }
+}
+
+// Makes the rest of the puzzles, and returns them all in the book's order.
+pub fn choose(favorites: Favorites) -> List<Pick> {
+  spec sections = favorites.sections
   claim has_no_tanks_twice(result)
   claim has_every_favorite(result, sections)
   claim skips_only_repeats(result, sections)
@@ -22,7 +106,7 @@ pub fn choose(planned: Plan) -> List<Pick> {
 
   claim every at in 1..result.size { is_in_order(result[at - 1], result[at]) }
 
-  var picks = fill_sections(planned)
+  var picks = fill_sections(favorites)
   spec as_taken = picks
   picks.sort_by(pick => (pick.section, key_steps(pick), pick.puzzle.steps.size, pick.seed))
   proof newness_ignores_order(as_taken, picks)
@@ -37,10 +121,9 @@ fn key_steps(pick: Pick) -> Int {
   pick.puzzle.steps.count(step => step.technique == pick.puzzle.grade.hardest)
 }
 
-// Returns the puzzles in the order that they were taken. All the favorites come first, so that no
-// section can take the tanks that a later one needs.
-fn fill_sections(planned: Plan) -> List<Pick> {
-  spec sections = planned.sections
+// Returns the puzzles in the order that they were taken.
+fn fill_sections(favorites: Favorites) -> List<Pick> {
+  spec sections = favorites.sections
   claim has_no_tanks_twice(result)
   claim has_every_favorite(result, sections)
   claim skips_only_repeats(result, sections)
@@ -49,8 +132,8 @@ fn fill_sections(planned: Plan) -> List<Pick> {
     result.count(pick => pick.section == index) == section.count
   }
 
-  var picks = planned.favorites, tried = Set.of(planned.favorites.map(pick => recipe_of(pick)))
-  for index, section in planned.sections {
+  var picks = favorites.picks, tried = Set.of(favorites.picks.map(pick => recipe_of(pick)))
+  for index, section in favorites.sections {
     invariant every recipe in tried {
       any taken in picks { has_tanks_of(taken, recipe) }
     }

@@ -1,6 +1,49 @@
-import ./plans { plan_of }
+import ./plans { favorites_of }
 
-fn seeds_for(plan_text: Str) -> List<Int> { choose(plan_of(plan_text)).map(pick => pick.seed) }
+fn seeds_for(plan_text: Str) -> List<Int> { choose(favorites_of(plan_text)).map(pick => pick.seed) }
+
+test "it makes each favorite at its own section's size and grade" {
+  plan_text = "2 easy 6x6 from 1 with 9 7\n1 easy 5x5 from 1\n1 medium 7x7 from 1 with 7"
+  expect favorites_of(plan_text).picks == [
+    Pick { section: 0, seed: 7, puzzle: maker.make(6, :easy, 7) },
+    Pick { section: 0, seed: 9, puzzle: maker.make(6, :easy, 9) },
+    Pick { section: 2, seed: 7, puzzle: maker.make(7, :medium, 7) },
+  ]
+}
+
+test "two favorites can't have the same tanks, whatever their water or grade, or in a mirror" {
+  set_time_limit(120s)
+  expect favorites_of("\n2 hard 5x5 from 1 with 2141 2140") fails SameTanks {
+    line_number: 2,
+    seed: 2141,
+    earlier_line_number: 2,
+    earlier_seed: 2140,
+  }
+
+  expect favorites_of("2 hard 5x5 from 1 with 4254 4280") fails SameTanks {
+    line_number: 1,
+    seed: 4280,
+    earlier_line_number: 1,
+    earlier_seed: 4254,
+  }
+
+  expect favorites_of("1 easy 8x8 from 1 with 92\n1 medium 8x8 from 1 with 92") fails SameTanks {
+    line_number: 2,
+    seed: 92,
+    earlier_line_number: 1,
+    earlier_seed: 92,
+  }
+}
+
+test "a favorite that an earlier section has makes the plan wrong" {
+  text = "1 easy 5x5 from 1\n\n1 easy 6x6 from 1 with 7\n2 easy 6x6 from 1 with 7\n"
+  expect favorites_of(text) fails SameTanks {
+    line_number: 4,
+    seed: 7,
+    earlier_line_number: 3,
+    earlier_seed: 7,
+  }
+}
 
 test "each section is in its own order, gentlest first" {
   expect seeds_for("6 easy 6x6 from 1\n4 medium 8x8 from 1") == [5, 6, 2, 4, 3, 1, 4, 2, 3, 1]

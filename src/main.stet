@@ -5,10 +5,11 @@ import ./book { Book, Page }
 import ./book_folder { FolderInUse, Reserved }
 import ./book_picture
 import ./book_repeats
+import ./contents { Favorites, SameTanks }
 import ./maker
 import ./picture
 import ./plain_text
-import ./plan { Plan, WrongPlan }
+import ./plan { WrongPlan }
 import ./puzzle { Grade, Puzzle }
 import ./shapes { Side }
 import ./walkthrough
@@ -107,6 +108,7 @@ fn run_book(plan_file: Path, out: Path?) -> u8 {
   made = make_book(io.read(plan_file), out) catch e {
     return match e {
       WrongPlan(wrong) => io.report(2, "tanks: {wrong}")
+      SameTanks(clash) => io.report(2, "tanks: {clash}")
       FolderInUse { page_name } => {
         io.report(1, "tanks: the folder already holds {page_name}, and two books mustn't mix")
       }
@@ -128,14 +130,14 @@ fn make_book(plan_text: [u8], out: Path?) -> Book {
     after Book.new(_) returned _ { book_folder.refuse_if_in_use returned _ }
   }
 
-  outline = plan.parse(plan_text)
-  folder = out else return Book(Plan(outline))
+  planned = plan.parse(plan_text)
+  folder = out else return Book(Favorites(planned))
   book_folder.check(folder)
 
   // Reserving the folder creates it, so that waits until the plan is known to be right.
-  planned = Plan(outline)
+  favorites = Favorites(planned)
   reserved = book_folder.reserve(folder)
-  made = Book(planned)
+  made = Book(favorites)
   save_book(made, reserved.renewed(folder))
   made
 }

@@ -1,6 +1,4 @@
-import ./plans { plan_of }
-
-const sample = Section { count: 12, grade: :easy, size: 6, first_seed: 100 }
+const sample = Section { line_number: 1, count: 12, grade: :easy, size: 6, first_seed: 100 }
 
 test "it reads back any section" (
   count: PuzzlesInSection,
@@ -9,7 +7,7 @@ test "it reads back any section" (
   first_seed: FirstSeed,
 ) {
   expect parse("{count} {grade.name} {size}x{size} from {first_seed}").sections
-    == [Section { count, grade, size, first_seed }]
+    == [Section { line_number: 1, count, grade, size, first_seed }]
 }
 
 type Seed = Int where it >= 0
@@ -21,11 +19,11 @@ test "it reads back any favorites, if the count has room for them" (
   line = "{count} easy 6x6 from 1 with {seeds.map(seed => "{seed}").join(" ")}"
   different = Set.of(seeds.map(seed => Int(seed))).keys().sorted()
   if seeds.is_empty() {
-    expect parse_section(line) fails :no_favorites
+    expect parse_section(line, 1) fails :no_favorites
   } else if different.size > count {
-    expect parse_section(line) fails :too_many_favorites
+    expect parse_section(line, 1) fails :too_many_favorites
   } else {
-    expect parse_section(line).favorites == different
+    expect parse_section(line, 1).favorites == different
   }
 }
 
@@ -36,32 +34,33 @@ test "the spacing and order of favorites make no difference, nor does writing on
     "with 0 9223372036854775807 00",
   )
 
-  expect parse_section("2 easy 6x6 from 100 {ending}")
+  expect parse_section("2 easy 6x6 from 100 {ending}", 1)
     == Section { ..sample, count: 2, favorites: [0, Int.max_value()] }
 }
 
 test "it takes the smallest and the largest of everything, in order" {
   expect parse("1 hard 30x30 from 0\n399 medium 5x5 from 999999999\n").sections == [
-    Section { count: 1, grade: :hard, size: 30, first_seed: 0 },
-    Section { count: 399, grade: :medium, size: 5, first_seed: 999_999_999 },
+    Section { line_number: 1, count: 1, grade: :hard, size: 30, first_seed: 0 },
+    Section { line_number: 2, count: 399, grade: :medium, size: 5, first_seed: 999_999_999 },
   ]
 }
 
-test "spacing, blank lines, comments and a byte-order mark make no difference" {
-  expect parse(
-    each(
-      " \t12  easy\t6x6 \r from 100 \r\r\n",
-      "\n \t\r\n12 easy 6x6 from 100\n\n",
-      "#1 easy 5x5 from 1\n  # indented\n12 easy 6x6 from 100\n#",
-      "\u{feff}12 easy 6x6 from 100",
-      "\u{feff}# A book\r\n012 easy 6x6 from 0100",
-    )
-  ).sections == [sample]
+test "spacing, blank lines, comments and a byte-order mark change only a section's line" {
+  (text, line_number) = each(
+    (" \t12  easy\t6x6 \r from 100 \r\r\n", 1),
+    ("\n \t\r\n12 easy 6x6 from 100\n\n", 3),
+    ("#1 easy 5x5 from 1\n  # indented\n12 easy 6x6 from 100\n#", 3),
+    ("\u{feff}12 easy 6x6 from 100", 1),
+    ("\u{feff}# A book\r\n012 easy 6x6 from 0100", 2),
+  )
+
+  expect parse(text).sections == [Section { ..sample, line_number }]
 }
 
 test "a comment needn't be UTF-8, but a section does" {
   latin_e: [u8] = [0xe9]
-  expect parse(concat(["# caf", latin_e, "\n12 easy 6x6 from 100"])).sections == [sample]
+  expect parse(concat(["# caf", latin_e, "\n12 easy 6x6 from 100"])).sections
+    == [Section { ..sample, line_number: 2 }]
   expect parse(concat(["\n12 easy 6x6 from 100", latin_e])) fails :wrong_line(2, :bad_shape)
 }
 
@@ -103,7 +102,7 @@ test "a comment is wrong just if it goes on after a carriage return" {
   if goes_on {
     expect parse(text) fails :wrong_line(2, _)
   } else {
-    expect parse(text).sections == [sample]
+    expect parse(text).sections == [Section { ..sample, line_number: 3 }]
   }
 }
 
@@ -165,33 +164,9 @@ test "a fault's message gives the limits that were broken" {
   expect fault.message.unquoted() == message
 }
 
-test "it makes each favorite at its own section's size and grade" {
-  expect plan_of(
-    "2 easy 6x6 from 1 with 9 7\n1 easy 5x5 from 1\n1 medium 7x7 from 1 with 7"
-  ).favorites
-    == [
-      Pick { section: 0, seed: 7, puzzle: maker.make(6, :easy, 7) },
-      Pick { section: 0, seed: 9, puzzle: maker.make(6, :easy, 9) },
-      Pick { section: 2, seed: 7, puzzle: maker.make(7, :medium, 7) },
-    ]
-}
-
-test "two favorites can't have the same tanks, whatever their water or grade, or in a mirror" {
-  set_time_limit(120s)
-  expect plan_of("\n2 hard 5x5 from 1 with 2141 2140") fails :same_tanks(2, 2141, 2, 2140)
-  expect plan_of("2 hard 5x5 from 1 with 4254 4280") fails :same_tanks(1, 4280, 1, 4254)
-  expect plan_of("1 easy 8x8 from 1 with 92\n1 medium 8x8 from 1 with 92") fails :same_tanks(
-    2,
-    92,
-    1,
-    92,
-  )
-}
-
-test "a favorite that an earlier section has makes the plan wrong, but a later typo comes first" {
-  text = "1 easy 5x5 from 1\n\n1 easy 6x6 from 1 with 7\n2 easy 6x6 from 1 with 7\n"
-  expect plan_of(text) fails :same_tanks(4, 7, 3, 7)
-  expect plan_of("{text}wrong too") fails :wrong_line(5, :bad_shape)
+test "a typo is reported even if two favorites above it have the same tanks" {
+  text = "1 easy 5x5 from 1\n\n1 easy 6x6 from 1 with 7\n2 easy 6x6 from 1 with 7\nwrong too"
+  expect parse(text) fails :wrong_line(5, :bad_shape)
 }
 
 test "a plan needs a section" {

@@ -1,11 +1,12 @@
 // Lets a test start from the text of a plan.
 import ./book { Book }
 import ./book_picture
-import ./plan { Plan }
+import ./contents { Favorites }
+import ./plan
 
-pub fn plan_of(plan_text: Str) -> Plan { Plan(plan.parse(plan_text)) }
+pub fn favorites_of(plan_text: Str) -> Favorites { Favorites(plan.parse(plan_text)) }
 
-pub fn book_of(plan_text: Str) -> Book { Book(plan_of(plan_text)) }
+pub fn book_of(plan_text: Str) -> Book { Book(favorites_of(plan_text)) }
 
 // The SVG of each page, in order.
 pub fn page_pictures_of(plan_text: Str) -> List<Text> {
