@@ -114,91 +114,80 @@ pub fn choose(favorites: Favorites) -> List<Pick> {
   picks
 }
 
+// Returns the puzzles in the order that they were taken.
+fn fill_sections(favorites: Favorites) -> List<Pick> {
+  claim is_filled_before(favorites.sections.size, result, favorites.sections)
+
+  var taken = Taken(favorites)
+  for index in 0..favorites.sections.size {
+    invariant is_filled_before(index, taken.picks, favorites.sections)
+
+    taken.fill_section(index, favorites.sections)
+  }
+
+  taken.picks
+}
+
+// The puzzles that a book has so far. A recipe that was tried before would be passed over now, so
+// its puzzle isn't made again. Otherwise, sections that start from one number would each make all
+// the puzzles of those before them.
+type Taken { picks: List<Pick>, tried: Set<Recipe> }
+  claim has_no_tanks_twice(@picks)
+  claim every recipe in @tried {
+    any pick in @picks { has_tanks_of(pick, recipe) }
+  }
+
+fn Taken.new(favorites: Favorites) -> Taken {
+  Taken { picks: favorites.picks, tried: Set.of(favorites.picks.map(pick => recipe_of(pick))) }
+}
+
+// Tries numbers upward from the section's first, until it has its count.
+fn Taken.fill_section(edit self, index: Size, sections: [Section]) {
+  proved require index < sections.size and is_filled_before(index, @picks, sections)
+  claim is_filled_before(index + 1, @picks, sections)
+
+  section = sections[index]
+  var seed: Int = section.first_seed, wanted = section.count - section.favorites.size
+  while wanted > 0 {
+    invariant is_being_filled(index, seed, wanted, @picks, sections)
+
+    recipe = Recipe { size: section.size, grade: section.grade, seed }
+    spec before = @picks
+    if @take_if_new(recipe, index) {
+      proof taking_keeps_the_rules(index, seed, wanted, before, @picks, sections)
+      wanted -= 1
+    }
+
+    seed += 1
+  }
+}
+
+// Returns false if the book already has the puzzle's tanks.
+fn Taken.take_if_new(edit self, recipe: Recipe, section: Size) -> Bool {
+  claim any pick in @picks { has_tanks_of(pick, recipe) }
+  claim if result {
+    made = maker.make(recipe.size, recipe.grade, recipe.seed)
+    maker.make(recipe.size, recipe.grade, recipe.seed) returns _
+      and @picks == old @picks + [Pick { section, seed: recipe.seed, puzzle: made }]
+  } else {
+    @picks == old @picks
+  }
+
+  if @tried.has(recipe) { return false }
+  made = maker.make(recipe.size, recipe.grade, recipe.seed)
+  @tried.add(recipe)
+  if @picks.any(pick => comparison.have_same_tanks(pick.tanks(), made.answer.grid)) { return false }
+  @picks.push(Pick { section, seed: recipe.seed, puzzle: made })
+  true
+}
+
+fn recipe_of(pick: Pick) -> Recipe {
+  Recipe { size: pick.tanks().size, grade: pick.puzzle.grade, seed: pick.seed }
+}
+
 // Counts the steps of the grade's own kind.
 fn key_steps(pick: Pick) -> Int {
   claim result == own_steps(pick)
 
   pick.puzzle.steps.count(step => step.technique == pick.puzzle.grade.hardest)
-}
-
-// Returns the puzzles in the order that they were taken.
-fn fill_sections(favorites: Favorites) -> List<Pick> {
-  spec sections = favorites.sections
-  claim has_no_tanks_twice(result)
-  claim has_every_favorite(result, sections)
-  claim skips_only_repeats(result, sections)
-  claim every pick in result { is_from_plan(pick, sections) }
-  claim every index, section in sections {
-    result.count(pick => pick.section == index) == section.count
-  }
-
-  var picks = favorites.picks, tried = Set.of(favorites.picks.map(pick => recipe_of(pick)))
-  for index, section in favorites.sections {
-    invariant every recipe in tried {
-      any taken in picks { has_tanks_of(taken, recipe) }
-    }
-
-    invariant has_no_tanks_twice(picks) and has_every_favorite(picks, sections)
-    invariant skips_only_repeats(picks, sections)
-    invariant every pick in picks {
-      (pick.section < index or is_favorite(pick, sections)) and is_from_plan(pick, sections)
-    }
-
-    invariant every at, other in sections {
-      picks.count(pick => pick.section == at)
-        == (if at < index { other.count } else { other.favorites.size })
-    }
-
-    var seed: Int = section.first_seed, wanted = section.count - section.favorites.size
-    while wanted > 0 {
-      invariant has_no_tanks_twice(picks) and seed >= section.first_seed and wanted >= 0
-      invariant has_every_favorite(picks, sections) and skips_only_repeats(picks, sections)
-      invariant every recipe in tried {
-        any taken in picks { has_tanks_of(taken, recipe) }
-      }
-
-      invariant every pick in picks {
-        is_favorite(pick, sections)
-          or pick.section < index
-          or (pick.section == index and pick.seed < seed)
-      }
-
-      invariant every passed in section.first_seed..seed {
-        was_covered(picks, sections, index, Recipe {
-          size: section.size,
-          grade: section.grade,
-          seed: passed,
-        })
-      }
-
-      invariant every pick in picks { is_from_plan(pick, sections) }
-      invariant picks.count(pick => pick.section == index) == section.count - wanted
-      invariant every at, other in sections {
-        if at != index {
-          picks.count(pick => pick.section == at)
-            == (if at < index { other.count } else { other.favorites.size })
-        }
-      }
-
-      // A puzzle that was tried before would be passed over now. If it were made again to see that,
-      // sections that start from one number would each make all the puzzles of those before them.
-      recipe = Recipe { size: section.size, grade: section.grade, seed }
-      if not tried.has(recipe) {
-        tried.add(recipe)
-        made = maker.make(section.size, section.grade, seed)
-        if not picks.any(taken => comparison.have_same_tanks(taken.tanks(), made.answer.grid)) {
-          picks.push(Pick { section: index, seed, puzzle: made })
-          wanted -= 1
-        }
-      }
-
-      seed += 1
-    }
-  }
-
-  picks
-}
-
-fn recipe_of(pick: Pick) -> Recipe {
-  Recipe { size: pick.tanks().size, grade: pick.puzzle.grade, seed: pick.seed }
 }

@@ -96,7 +96,9 @@ fn save_file(folder: Path, name: Str, contents: Str) {
 
 fn run_book(plan_file: Path, out: Path?) -> u8 {
   // Nobody waits for a puzzle to hear of a wrong line, or of a folder that's in use.
-  claim before maker.make(_, _, _) {
+  claim never uses maker.make except [Favorites.new, Book.new]
+  claim before Book.new(_) { Favorites.new returned _ }
+  claim before Favorites.new(_) {
     plan.parse returned _ and (out is none or book_folder.refuse_if_in_use returned _)
   }
 

@@ -63,6 +63,9 @@ proof fn tanks_and_water_match(one: Filling, other: Filling) {
 
 proof fn mirror_images_match(one: Filling, other: Filling) {
   claim (tanks_and_water_of(one) == mirror_image_of(other)) == rules.is_mirror_image(one, other)
+
+  prove (walls_of(one.grid) == mirrored_walls_of(other.grid))
+    == rules.has_mirrored_walls(one.grid, other.grid)
 }
 
 proof fn copies_are_alike(one: Filling, other: Filling) {
