@@ -143,7 +143,7 @@ is only tested.
   answer, or the mirror image of its tanks and answer.
 - It gives the first of those three that applies, and the earliest puzzle that it's true of.
 
-**Proved,** of a book (src/contents.stet, src/book.stet, src/book_repeats.stet and src/main.stet):
+**Proved,** of a book (src/contents.stet, src/book.stet, src/book_repeats.stet and src/book_command.stet):
 - No two puzzles have the same tanks, even in a mirror.
 - Each section has its count, and each puzzle is the one that its size, grade and number make alone.
 - Each favorite is in the section that names it.

@@ -1,7 +1,12 @@
 // These tests run the real main on a simulated machine.
 import sim
 import server/scenarios { CommandResult, read_file, run_command, start_command, write_file }
+import ./maker
+import ./picture
+import ./plain_text
 import ./plans { page_pictures_of }
+import ./puzzle { Grade }
+import ./walkthrough
 
 fn with_tool(scene: fn()) { scenarios.run(main, autostart: false, scene) }
 
