@@ -1,12 +1,11 @@
 // Makes the book that a plan describes, saves it if it's given a folder, and lists its puzzles.
 import io
-import ./book { Book, Page }
-import ./book_folder { FolderInUse, Reserved }
-import ./book_picture
+import ./book { Book }
+import ./book_folder { FolderInUse }
 import ./book_repeats
 import ./contents { Favorites, SameTanks }
 import ./maker
-import ./plan { WrongPlan }
+import ./plan { Plan, WrongPlan }
 
 // Returns the exit code.
 pub fn run(plan_file: Path, out: Path?) -> u8 {
@@ -14,10 +13,13 @@ pub fn run(plan_file: Path, out: Path?) -> u8 {
   claim never uses maker.make except [Favorites.new, Book.new]
   claim before Book.new(_) { Favorites.new returned _ }
   claim before Favorites.new(_) {
-    plan.parse returned _ and (out is none or book_folder.refuse_if_in_use returned _)
+    plan.parse returned _ and (out is none or book_folder.refuse_any_page returned _)
   }
 
-  made = make_book(io.read(plan_file), out) catch e {
+  made = {
+    planned = plan.parse(io.read(plan_file))
+    if out is some(path) { make_and_save(planned, path) } else { Book(Favorites(planned)) }
+  } catch e {
     return match e {
       WrongPlan(wrong) => io.report(2, "tanks: {wrong}")
       SameTanks(clash) => io.report(2, "tanks: {clash}")
@@ -36,49 +38,27 @@ pub fn run(plan_file: Path, out: Path?) -> u8 {
   0
 }
 
-fn make_book(plan_text: [u8], out: Path?) -> Book {
+// Two books mustn't mix in a folder. Making the favorites and making the rest can each take
+// minutes, and the folder can change at any time, so it's looked at three times.
+fn make_and_save(planned: Plan, path: Path) -> Book {
   // Whatever was seen in the folder before the book was made is too old to save by.
-  claim before save_page(_, _) {
-    after Book.new(_) returned _ { book_folder.refuse_if_in_use returned _ }
+  claim before book_folder.save_page(_, _) {
+    after Book.new(_) returned _ { book_folder.refuse_any_page returned _ }
   }
 
-  planned = plan.parse(plan_text)
-  folder = out else return Book(Favorites(planned))
-  book_folder.check(folder)
-
-  // Reserving the folder creates it, so that waits until the plan is known to be right.
+  // The first look spares the editor any wait. It creates nothing, since the favorites may yet show
+  // that the plan is wrong.
+  book_folder.refuse_if_in_use(path)
   favorites = Favorites(planned)
-  reserved = book_folder.reserve(folder)
+
+  // The second comes once any earlier run is done with the folder. The lock keeps later ones out.
+  var folder = book_folder.create_and_lock(path)
+  folder.refuse_if_in_use()
   made = Book(favorites)
-  save_book(made, reserved.renewed(folder))
+
+  // The third is for what a lock can't stop: a folder that was replaced, or pages copied in.
+  folder = folder.lock_again_if_replaced()
+  folder.refuse_if_in_use()
+  folder.save(made)
   made
-}
-
-// The keys are at the back, so saving backward never leaves a puzzle without its key.
-fn save_book(made: Book, reserved: Reserved) {
-  claim before save_page(page, _) {
-    page == made.page(page.number) and every entry in made.entries {
-      if entry.page == page.number {
-        any save_page(key, _) returned _ { key.number == entry.answer_page }
-      }
-    }
-  }
-
-  claim if succeeds {
-    every number in 1..made.page_count() + 1 {
-      any save_page(saved, _) returned _ { saved.number == number }
-    }
-  }
-
-  for number in reverse 1..made.page_count() + 1 {
-    invariant every later in number..made.page_count() + 1 {
-      any save_page(saved, _) returned _ { saved.number == later }
-    }
-
-    save_page(made.page(number), reserved.folder)
-  }
-}
-
-fn save_page(page: Page, folder: io.Folder) {
-  folder.save_new("page-{page.number.zero_pad(3)}.svg", book_picture.draw(page))
 }
