@@ -1,14 +1,9 @@
 // These tests run the real main on a simulated machine.
 import sim
 import server/scenarios { CommandResult, read_file, run_command, start_command, write_file }
-import ./maker
-import ./picture
-import ./plain_text
 import ./plans { page_pictures_of }
-import ./puzzle { Grade }
-import ./walkthrough
 
-fn with_tool(scene: fn()) { scenarios.run(main, autostart: false, scene) }
+pub fn with_tool(scene: fn()) { scenarios.run(main, autostart: false, scene) }
 
 fn write_plan(text: Str) { write_file("plan.txt", text) }
 
@@ -18,207 +13,11 @@ fn has_folder() -> Bool {
   scenarios.main_host().edit_disk(disk => disk.is_folder("book"))
 }
 
-test "it prints the puzzle, and the answer only if it's asked to" with scenarios {
-  made = maker.make(5, :hard, 3)
-  question = "No. 3, 5 x 5, hard\n\n{plain_text.draw(made, with_water: false)}\n"
-  with_tool(() => {
-    expect run_command("--size 5 --grade hard --seed 3") == CommandResult { stdout: question }
-    expect run_command("--size 5 --grade hard --seed 3 --answers")
-      == CommandResult { stdout: "{question}{plain_text.draw(made, with_water: true)}\n" }
-  })
-}
-
-test "each puzzle of a batch can be made again from its own number" with scenarios {
-  with_tool(() => {
-    expect run_command("--seed 7 --count 2").stdout
-      == run_command("--seed 7").stdout + run_command("--seed 8").stdout
-  })
-}
-
-test "a puzzle with a random seed says which it was" with scenarios {
-  with_tool(() => {
-    printed = run_command("").stdout
-    seed = printed.trim_prefix("No. ").cut(',').0
-    expect run_command("--seed {seed}") == CommandResult { stdout: printed }
-  })
-}
-
-test "the help lists every option" with scenarios {
-  with_tool(() => {
-    help = run_command(each("--help", "-h"))
-    expect help.exit_code == 0 and help.stderr == "" and help.stdout.starts_with("usage: tanks ")
-    for name in ["size", "grade", "seed", "count", "answers", "explain", "out", "book"] {
-      expect help.stdout.contains(" --{name} ")
-    }
-  })
-}
-
-test "an option that's out of range is refused" with scenarios {
-  option = each("--size 4", "--size 31", "--grade fiendish", "--count 0", "--seed -1", "--seed x")
-  with_tool(() => {
-    refused = run_command(option)
-    expect refused.exit_code == 2 and refused.stdout == ""
-    expect refused.stderr.contains(option.cut(' ').0)
-  })
-}
-
-test "a batch can't run past the largest seed" with scenarios {
-  with_tool(() => {
-    expect run_command("--seed {Int.max_value()}").exit_code == 0
-    refused = run_command("--seed {Int.max_value()} --count 2")
-    expect refused.exit_code == 2 and refused.stdout == ""
-  })
-}
-
-test "it saves the puzzle and its answer key in a new folder" with scenarios {
-  made = maker.make(6, :easy, 9)
-  with_tool(() => {
-    expect run_command("--size 6 --grade easy --seed 9 --out book/one")
-      == CommandResult { stdout: "easy-6x6-9-answer.svg\neasy-6x6-9.svg\n" }
-    expect read_file("book/one/easy-6x6-9.svg") == picture.draw(made, 9, :question)
-    expect read_file("book/one/easy-6x6-9-answer.svg") == picture.draw(made, 9, :answer_key)
-  })
-}
-
-test "a folder that can't be made is reported" with scenarios {
-  with_tool(() => {
-    write_file("book", "not a folder")
-    failed = run_command("--out book")
-    expect failed.exit_code == 1 and failed.stdout == ""
-    expect failed.stderr.starts_with("tanks: \"book\"")
-    expect read_file("book") == "not a folder"
-  })
-}
-
-test "saving replaces files with the same names" with scenarios {
-  made = maker.make(5, :easy, 1)
-  with_tool(() => {
-    for ending in [".svg", "-answer.svg", "-steps.txt"] {
-      write_file("book/easy-5x5-1{ending}", "an older file")
-    }
-
-    expect run_command("--size 5 --grade easy --seed 1 --explain --out book").exit_code == 0
-    expect read_file("book/easy-5x5-1.svg") == picture.draw(made, 1, :question)
-    expect read_file("book/easy-5x5-1-answer.svg") == picture.draw(made, 1, :answer_key)
-    expect read_file("book/easy-5x5-1-steps.txt") == walkthrough.write(made.steps)
-  })
-}
-
-test "a failed save keeps earlier puzzles, and leaves none without its key" with scenarios {
-  first = maker.make(5, :easy, 1)
-  with_tool(() => {
-    write_file("book/easy-5x5-2-answer.svg/blocker", "a folder has the second key's name")
-    failed = run_command("--size 5 --grade easy --seed 1 --count 3 --out book")
-    expect failed.exit_code == 1 and failed.stdout == "easy-5x5-1-answer.svg\neasy-5x5-1.svg\n"
-    expect failed.stderr.contains("easy-5x5-2-answer.svg")
-    expect read_file("book/easy-5x5-1.svg") == picture.draw(first, 1, :question)
-    expect read_file("book/easy-5x5-1-answer.svg") == picture.draw(first, 1, :answer_key)
-    expect read_file("book/easy-5x5-2.svg") is none
-  })
-}
-
-test "whatever fails, a saved file is whole, and a puzzle has its key and steps" with scenarios {
-  set_time_limit(120s)
-  made = maker.make(5, :easy, 1)
-  command = "--size 5 --grade easy --seed 1 --explain --out book"
-
-  // Each of these may be there only if those before it are.
-  files = [
-    ("easy-5x5-1-steps.txt", walkthrough.write(made.steps)),
-    ("easy-5x5-1-answer.svg", picture.draw(made, 1, :answer_key)),
-    ("easy-5x5-1.svg", picture.draw(made, 1, :question)),
-  ]
-
-  with_tool(() => {
-    ended = simulate(() => run_command(command))
-    saved = files.count(((name, _)) => read_file("book/{name}") is not none)
-    for (name, contents) in files[..saved] { expect read_file("book/{name}") == contents }
-    for (name, _) in files[saved..] { expect not ended.stdout.contains(name) }
-    if ended.exit_code == 0 { expect saved == files.size }
-
-    expect run_command(command).exit_code == 0
-    for (name, contents) in files { expect read_file("book/{name}") == contents }
-  })
-}
-
-test "two runs can save in one folder at the same time" with scenarios {
-  set_time_limit(120s)
-  options = "--size 5 --grade easy --out book"
-  with_tool(() => {
-    scenarios.check_concurrent("{options} --seed 1 --count 2", "{options} --seed 2 --explain")
-  })
-}
-
-test "it prints or saves the steps if it's asked to" with scenarios {
-  steps = walkthrough.write(maker.make(5, :hard, 3).steps)
-  options = "--size 5 --grade hard --seed 3"
-  expect steps.contains("[combination]")
-  with_tool(() => {
-    expect run_command("{options} --explain").stdout == "{run_command(options).stdout}{steps}\n"
-    expect run_command("{options} --out book").exit_code == 0
-    expect read_file("book/hard-5x5-3-steps.txt") is none
-    expect run_command("{options} --out book --explain").exit_code == 0
-    expect read_file("book/hard-5x5-3-steps.txt") == steps
-  })
-}
-
 test "a reader that goes away ends the run with 141" with scenarios {
   with_tool(() => {
     process = start_command("--count 1000")
     process.close_output()
     expect process.wait_for_exit(1m) == 141
-  })
-}
-
-test "a batch says when it repeats a puzzle" with scenarios {
-  set_time_limit(120s)
-  with_tool(() => {
-    batch = run_command("--size 5 --grade hard --seed 2757 --count 9")
-    expect batch.exit_code == 0 and batch.stdout.count("No. ") == 9
-    expect batch.stderr == "tanks: No. 2765 is the same puzzle as No. 2757\n"
-  })
-}
-
-test "a batch warns once of each repeat, and prints or saves every puzzle" with scenarios {
-  set_time_limit(120s)
-  (grade, first, last, warnings): (Grade, Int, Int, List<Text>) = each(
-    (:hard, 4280, 4282, ["No. 4282 has the same tanks and answer as No. 4280"]),
-    (:hard, 3796, 3797, ["No. 3797 is a mirror image of No. 3796"]),
-    (:hard, 2140, 2141, []),  // Only their tanks are the same.
-    (
-      :hard,
-      4254,
-      4282,
-      [
-        "No. 4280 is a mirror image of No. 4254",
-        "No. 4282 has the same tanks and answer as No. 4280",
-      ],
-    ),
-    (
-      :hard,
-      7549,
-      7590,
-      [
-        "No. 7564 has the same tanks and answer as No. 7549",
-        "No. 7590 is the same puzzle as No. 7564",
-      ],
-    ),
-    (:medium, 7839, 7870, ["No. 7870 is a mirror image of No. 7839"]),
-  )
-
-  options = "--size 5 --grade {grade.name} --seed {first} --count {last - first + 1}"
-  stderr = warnings.map(warning => "tanks: {warning}\n").join("")
-  var puzzles = "", names = ""
-  for seed in first..=last {
-    made = maker.make(5, grade, seed)
-    puzzles.add("No. {seed}, 5 x 5, {grade.name}\n\n{plain_text.draw(made, with_water: false)}\n")
-    names.add("{grade.name}-5x5-{seed}-answer.svg\n{grade.name}-5x5-{seed}.svg\n")
-  }
-
-  with_tool(() => {
-    expect run_command(options) == CommandResult { stdout: puzzles, stderr }
-    expect run_command("{options} --out book") == CommandResult { stdout: names, stderr }
-    for name in names.lines() { expect read_file("book/{name}") is not none }
   })
 }
 
@@ -672,24 +471,6 @@ test "a book warns of a repeated answer, and stays as it is" with scenarios {
     expect run_command("--book plan.txt") == CommandResult { stdout, stderr }
     expect run_command("--book plan.txt --out book") == CommandResult { stdout, stderr }
     for index, page in page_pictures_of(plan_text) { expect read_page(index + 1) == page }
-  })
-}
-
-test "--book refuses other options, even at their defaults, before it reads a plan" with scenarios {
-  option =
-    each("--size 8", "--grade medium", "--seed 1", "--count 1", "-n 1", "--answers", "--explain")
-  stderr = "tanks: --book can't be used with {option.cut(' ').0} (see --help)\n"
-  refused = CommandResult { exit_code: 2, stderr }
-  with_tool(() => {
-    expect run_command("{option} --book plan.txt -o book") == refused
-    write_plan("1 easy 8x8 from 1\n")
-    expect run_command("--book plan.txt {option}") == refused
-  })
-}
-
-test "--book with --help prints the help" with scenarios {
-  with_tool(() => {
-    expect run_command("--book plan.txt --help") == run_command("--help")
   })
 }
 
