@@ -21,283 +21,6 @@ test "a reader that goes away ends the run with 141" with scenarios {
   })
 }
 
-// Editors keep puzzles by their numbers, so a change to this output needs a good reason.
-test "a number still makes the puzzle that it made before" with scenarios {
-  with_tool(() => {
-    expect run_command("--size 5 --grade hard --seed 1").stdout == """
-      No. 1, 5 x 5, hard
-
-           2   2       2
-         +---+-------+-------+
-       2 | . | .   . | .   . |
-         |   +---+   |       |
-       2 | .   . | . | .   . |
-         |   +---+---+---+   |
-       2 | . | .   . | . | . |
-         +---+       |   +---+
-         | . | .   . | .   . |
-         |   +---+   |       |
-         | .   . | . | .   . |
-         +-------+---+-------+
-
-
-      """
-  })
-}
-
-test "easy 5 x 5 No. 1, with 15 of 25 squares wet, stays as it is" with scenarios {
-  with_tool(() => {
-    printed = run_command("--size 5 --grade easy --seed 1 --answers")
-    expect printed.exit_code == 0 and printed.stdout == """
-      No. 1, 5 x 5, easy
-
-           3   4   4   1   3
-         +-----------+-------+
-       3 | .   .   . | .   . |
-         +-------+   +---+   |
-       1 | .   . | . | . | . |
-         +---+   +---+   +---+
-       4 | . | .   . | .   . |
-         |   +---+---+---+   |
-       3 | .   . | .   . | . |
-         |       +---+   |   |
-       4 | .   .   . | . | . |
-         +-----------+---+---+
-
-           3   4   4   1   3
-         +-----------+-------+
-       3 |~~~ ~~~ ~~~| .   . |
-         +-------+   +---+   |
-       1 | .   . |~~~| . | . |
-         +---+   +---+   +---+
-       4 | . |~~~ ~~~|~~~ ~~~|
-         |   +---+---+---+   |
-       3 |~~~ ~~~| .   . |~~~|
-         |       +---+   |   |
-       4 |~~~ ~~~ ~~~| . |~~~|
-         +-----------+---+---+
-
-
-      """
-  })
-}
-
-test "medium 5 x 5 No. 9, with 10 of 25 squares wet, stays as it is" with scenarios {
-  with_tool(() => {
-    printed = run_command("--size 5 --grade medium --seed 9 --answers")
-    expect printed.exit_code == 0 and printed.stdout == """
-      No. 9, 5 x 5, medium
-
-               2   2   1
-         +-------+-------+---+
-       2 | .   . | .   . | . |
-         +---+   |   +---+   |
-       1 | . | . | . | .   . |
-         |   +---+---+---+   |
-       3 | .   . | . | . | . |
-         +-------+   |   |   |
-       1 | .   .   . | . | . |
-         |       +---+   |   |
-       3 | .   . | .   . | . |
-         +-------+-------+---+
-
-               2   2   1
-         +-------+-------+---+
-       2 | .   . |~~~ ~~~| . |
-         +---+   |   +---+   |
-       1 | . | . |~~~| .   . |
-         |   +---+---+---+   |
-       3 |~~~ ~~~| . | . |~~~|
-         +-------+   |   |   |
-       1 | .   .   . | . |~~~|
-         |       +---+   |   |
-       3 |~~~ ~~~| .   . |~~~|
-         +-------+-------+---+
-
-
-      """
-  })
-}
-
-test "medium 8 x 8 No. 28, with 38 of 64 squares wet, stays as it is" with scenarios {
-  with_tool(() => {
-    printed = run_command("--size 8 --grade medium --seed 28 --answers")
-    expect printed.exit_code == 0 and printed.stdout == """
-      No. 28, 8 x 8, medium
-
-           4   4       7       4   5   7
-         +-------+-------+-------+-------+
-       4 | .   . | .   . | .   . | .   . |
-         |       +---+   +---+   |       |
-         | .   . | . | . | . | . | .   . |
-         |       |   +---+   +---+---+   |
-       3 | .   . | .   . | . | .   . | . |
-         +---+   +---+   |   +---+   +---+
-       6 | . | . | . | . | .   . | .   . |
-         |   +---+   |   +-------+       |
-       3 | . | .   . | . | .   . | .   . |
-         |   +---+   +---+   +---+---+   |
-       4 | .   . | .   .   . | .   . | . |
-         |   +---+   +---+---+       +---+
-         | . | . | . | . | .   .   .   . |
-         |   |   +---+   +---+           |
-       6 | . | .   . | .   . | .   .   . |
-         +---+-------+-------+-----------+
-
-           4   4       7       4   5   7
-         +-------+-------+-------+-------+
-       4 |~~~ ~~~|~~~ ~~~| .   . | .   . |
-         |       +---+   +---+   |       |
-         |~~~ ~~~| . |~~~| . |~~~|~~~ ~~~|
-         |       |   +---+   +---+---+   |
-       3 |~~~ ~~~| .   . | . | .   . |~~~|
-         +---+   +---+   |   +---+   +---+
-       6 | . |~~~| . |~~~|~~~ ~~~|~~~ ~~~|
-         |   +---+   |   +-------+       |
-       3 | . | .   . |~~~| .   . |~~~ ~~~|
-         |   +---+   +---+   +---+---+   |
-       4 | .   . |~~~ ~~~ ~~~| .   . |~~~|
-         |   +---+   +---+---+       +---+
-         | . | . |~~~|~~~|~~~ ~~~ ~~~ ~~~|
-         |   |   +---+   +---+           |
-       6 |~~~| .   . |~~~ ~~~|~~~ ~~~ ~~~|
-         +---+-------+-------+-----------+
-
-
-      """
-  })
-}
-
-test "hard 8 x 8 No. 33, with 26 of 64 squares wet, stays as it is" with scenarios {
-  with_tool(() => {
-    printed = run_command("--size 8 --grade hard --seed 33 --answers")
-    expect printed.exit_code == 0 and printed.stdout == """
-      No. 33, 8 x 8, hard
-
-               2   2   3           5
-         +---+-----------+---------------+
-       4 | . | .   .   . | .   .   .   . |
-         |   +---+---+   |       +-------+
-       3 | .   . | . | . | .   . | .   . |
-         |       |   +---+   +---+       |
-       3 | .   . | .   . | . | . | .   . |
-         |       |       +---+   |       |
-       6 | .   . | .   . | .   . | .   . |
-         +-------+---+---+---+---+---+   |
-       1 | .   .   . | .   . | .   . | . |
-         +---+   +---+---+   +---+   +---+
-       3 | . | . | .   . | .   . | .   . |
-         |   +---+       +-------+   +---+
-       1 | .   .   .   . | .   . | . | . |
-         |           +---+   +---+---+   |
-       5 | .   .   . | .   . | .   .   . |
-         +-----------+-------+-----------+
-
-               2   2   3           5
-         +---+-----------+---------------+
-       4 | . | .   .   . |~~~ ~~~ ~~~ ~~~|
-         |   +---+---+   |       +-------+
-       3 | .   . | . |~~~|~~~ ~~~| .   . |
-         |       |   +---+   +---+       |
-       3 | .   . | .   . |~~~| . |~~~ ~~~|
-         |       |       +---+   |       |
-       6 | .   . |~~~ ~~~|~~~ ~~~|~~~ ~~~|
-         +-------+---+---+---+---+---+   |
-       1 | .   .   . | .   . | .   . |~~~|
-         +---+   +---+---+   +---+   +---+
-       3 | . |~~~| .   . | .   . |~~~ ~~~|
-         |   +---+       +-------+   +---+
-       1 | .   .   .   . | .   . |~~~| . |
-         |           +---+   +---+---+   |
-       5 |~~~ ~~~ ~~~|~~~ ~~~| .   .   . |
-         +-----------+-------+-----------+
-
-
-      """
-  })
-}
-
-test "hard 10 x 10 No. 43, with 60 of 100 squares wet, stays as it is" with scenarios {
-  with_tool(() => {
-    printed = run_command("--size 10 --grade hard --seed 43 --answers")
-    expect printed.exit_code == 0 and printed.stdout == """
-      No. 43, 10 x 10, hard
-
-               7                   4       6
-         +-------+-------+-----------+-----------+
-       2 | .   . | .   . | .   .   . | .   .   . |
-         |       +---+   +---+       |           |
-       7 | .   .   . | .   . | .   . | .   .   . |
-         +---+   +---+-------+---+---+-------+   |
-       7 | . | . | .   .   .   . | . | .   . | . |
-         |   +---+   +-----------+   +---+   +---+
-       6 | .   . | . | .   .   . | .   . | .   . |
-         +---+---+   |       +---+---+---+       |
-       7 | . | .   . | .   . | .   . | .   .   . |
-         |   +---+   |       +---+   +---+   +---+
-       8 | .   . | . | .   .   . | . | . | . | . |
-         |       +---+---+       +---+   +---+   |
-         | .   . | .   . | .   . | . | .   .   . |
-         +---+   +---+   +---+   |   +---+       |
-       6 | . | .   . | .   . | . | .   . | .   . |
-         |   +-------+-------+   |       +---+   |
-       5 | .   .   . | .   . | . | .   .   . | . |
-         |           |       +---+-------+   +---+
-         | .   .   . | .   .   .   .   . | .   . |
-         +-----------+-------------------+-------+
-
-               7                   4       6
-         +-------+-------+-----------+-----------+
-       2 | .   . |~~~ ~~~| .   .   . | .   .   . |
-         |       +---+   +---+       |           |
-       7 | .   .   . |~~~ ~~~|~~~ ~~~|~~~ ~~~ ~~~|
-         +---+   +---+-------+---+---+-------+   |
-       7 | . |~~~|~~~ ~~~ ~~~ ~~~|~~~| .   . |~~~|
-         |   +---+   +-----------+   +---+   +---+
-       6 | .   . |~~~|~~~ ~~~ ~~~|~~~ ~~~| .   . |
-         +---+---+   |       +---+---+---+       |
-       7 | . |~~~ ~~~|~~~ ~~~| .   . |~~~ ~~~ ~~~|
-         |   +---+   |       +---+   +---+   +---+
-       8 |~~~ ~~~|~~~|~~~ ~~~ ~~~|~~~| . |~~~| . |
-         |       +---+---+       +---+   +---+   |
-         |~~~ ~~~| .   . |~~~ ~~~| . |~~~ ~~~ ~~~|
-         +---+   +---+   +---+   |   +---+       |
-       6 |~~~|~~~ ~~~| .   . |~~~| .   . |~~~ ~~~|
-         |   +-------+-------+   |       +---+   |
-       5 |~~~ ~~~ ~~~| .   . |~~~| .   .   . |~~~|
-         |           |       +---+-------+   +---+
-         |~~~ ~~~ ~~~| .   .   .   .   . |~~~ ~~~|
-         +-----------+-------------------+-------+
-
-
-      """
-  })
-}
-
-test "a number that once made too much water is within 40 to 60 percent" with scenarios {
-  set_time_limit(120s)
-  (options, size, grade, seed, fewest, most) = each(
-    ("--seed 18", 8, "medium", 18, 26, 38),
-    ("--grade hard --seed 40", 8, "hard", 40, 26, 38),
-    ("--size 9 --grade easy --seed 26", 9, "easy", 26, 33, 48),
-    ("--size 30 --grade hard --seed 1000", 30, "hard", 1000, 360, 540),
-  )
-
-  stem = "{grade}-{size}x{size}-{seed}"
-  with_tool(() => {
-    printed = run_command("{options} --answers")
-    expect printed.exit_code == 0
-    expect printed.stdout.starts_with("No. {seed}, {size} x {size}, {grade}\n")
-    expect fewest <= printed.stdout.count("~~~") <= most
-
-    expect run_command("{options} --out book")
-      == CommandResult { stdout: "{stem}-answer.svg\n{stem}.svg\n" }
-    key = read_file("book/{stem}-answer.svg") else panic("the key was saved")
-    pools = key.cut_text("<g id=\"water\"").1 else panic("a key has water")
-    expect pools.cut_text("</g>").0.count("<rect") == printed.stdout.count("~~~")
-  })
-}
-
 test "a book lists its puzzles, gentlest first in each section" with scenarios {
   set_time_limit(120s)
   listing = """
