@@ -5,11 +5,11 @@ import ./plans { page_pictures_of }
 
 pub fn with_tool(scene: fn()) { scenarios.run(main, autostart: false, scene) }
 
-fn write_plan(text: Str) { write_file("plan.txt", text) }
+pub fn write_plan(text: Str) { write_file("plan.txt", text) }
 
-fn read_page(number: Int) -> Text? { read_file("book/page-{number.zero_pad(3)}.svg") }
+pub fn read_page(number: Int) -> Text? { read_file("book/page-{number.zero_pad(3)}.svg") }
 
-fn has_folder() -> Bool {
+pub fn has_folder() -> Bool {
   scenarios.main_host().edit_disk(disk => disk.is_folder("book"))
 }
 
@@ -18,182 +18,6 @@ test "a reader that goes away ends the run with 141" with scenarios {
     process = start_command("--count 1000")
     process.close_output()
     expect process.wait_for_exit(1m) == 141
-  })
-}
-
-test "a book lists its puzzles, gentlest first in each section" with scenarios {
-  set_time_limit(120s)
-  listing = """
-    Puzzle 1: easy 6x6 No. 5, page 1, answer on page 5
-    Puzzle 2: easy 6x6 No. 6, page 1, answer on page 5
-    Puzzle 3: easy 6x6 No. 2, page 1, answer on page 5
-    Puzzle 4: easy 6x6 No. 4, page 1, answer on page 5
-    Puzzle 5: easy 6x6 No. 3, page 2, answer on page 5
-    Puzzle 6: easy 6x6 No. 1, page 2, answer on page 5
-    Puzzle 7: medium 8x8 No. 4, page 3, answer on page 6
-    Puzzle 8: medium 8x8 No. 2, page 3, answer on page 6
-    Puzzle 9: medium 8x8 No. 3, page 3, answer on page 6
-    Puzzle 10: medium 8x8 No. 1, page 3, answer on page 6
-    Puzzle 11: hard 10x10 No. 6, page 4, answer on page 7
-    Puzzle 12: hard 10x10 No. 7, page 4, answer on page 7
-    Puzzle 13: hard 10x10 No. 5, page 4, answer on page 7
-
-    """
-
-  with_tool(() => {
-    write_plan(
-      "# A first book\n6 easy 6x6 from 1\n\n  4  medium\t8x8 from 1\r\n3 hard 10x10 from 5"
-    )
-    expect run_command("--book plan.txt") == CommandResult { stdout: listing }
-  })
-}
-
-test "a book passes over the same tanks and their mirror image, in any section" with scenarios {
-  set_time_limit(120s)
-  listing = """
-    Puzzle 1: hard 5x5 No. 4254, page 1, answer on page 6
-    Puzzle 2: hard 5x5 No. 4281, page 2, answer on page 7
-    Puzzle 3: hard 5x5 No. 4279, page 2, answer on page 7
-    Puzzle 4: hard 5x5 No. 4283, page 2, answer on page 7
-    Puzzle 5: hard 5x5 No. 4284, page 2, answer on page 7
-    Puzzle 6: hard 5x5 No. 2140, page 3, answer on page 8
-    Puzzle 7: hard 5x5 No. 2142, page 3, answer on page 8
-    Puzzle 8: hard 5x5 No. 81, page 4, answer on page 9
-    Puzzle 9: hard 5x5 No. 103, page 5, answer on page 10
-
-    """
-
-  with_tool(() => {
-    write_plan("""
-      1 hard 5x5 from 4254
-      4 hard 5x5 from 4279
-      2 hard 5x5 from 2140
-      1 hard 5x5 from 81
-      1 hard 5x5 from 102
-
-      """)
-    expect run_command("--book plan.txt") == CommandResult { stdout: listing }
-  })
-}
-
-test "a book passes over the same tanks at another grade" with scenarios {
-  set_time_limit(120s)
-  listing = """
-    Puzzle 1: easy 8x8 No. 92, page 1, answer on page 4
-    Puzzle 2: easy 8x8 No. 91, page 1, answer on page 4
-    Puzzle 3: medium 8x8 No. 91, page 2, answer on page 5
-    Puzzle 4: medium 8x8 No. 93, page 2, answer on page 5
-    Puzzle 5: easy 8x8 No. 94, page 3, answer on page 6
-    Puzzle 6: easy 8x8 No. 93, page 3, answer on page 6
-
-    """
-
-  with_tool(() => {
-    write_plan("2 easy 8x8 from 91\n2 medium 8x8 from 91\n2 easy 8x8 from 91\n")
-    expect run_command("--book plan.txt") == CommandResult { stdout: listing }
-  })
-}
-
-test "favorites are sorted in with the rest of their section" with scenarios {
-  set_time_limit(120s)
-  listing = """
-    Puzzle 1: hard 8x8 No. 202, page 1, answer on page 4
-    Puzzle 2: hard 8x8 No. 201, page 1, answer on page 4
-    Puzzle 3: hard 8x8 No. 5071, page 1, answer on page 4
-    Puzzle 4: hard 8x8 No. 200, page 1, answer on page 4
-    Puzzle 5: hard 8x8 No. 203, page 2, answer on page 4
-    Puzzle 6: hard 8x8 No. 205, page 2, answer on page 4
-    Puzzle 7: hard 8x8 No. 206, page 2, answer on page 4
-    Puzzle 8: hard 8x8 No. 209, page 2, answer on page 4
-    Puzzle 9: hard 8x8 No. 207, page 3, answer on page 4
-    Puzzle 10: hard 8x8 No. 204, page 3, answer on page 4
-    Puzzle 11: hard 8x8 No. 208, page 3, answer on page 4
-    Puzzle 12: hard 8x8 No. 33, page 3, answer on page 4
-
-    """
-
-  with_tool(() => {
-    write_plan("12 hard 8x8 from 200 with 33 5071\n")
-    expect run_command("--book plan.txt") == CommandResult { stdout: listing }
-  })
-}
-
-test "a book with favorites is saved like any other" with scenarios {
-  set_time_limit(120s)
-  plan_text = "# Favorites\n5 easy 6x6 from 10  with\t700 0\r\n"
-    + "2 medium 8x8 from 1\n2 hard 11x11 from 5 with 40"
-  listing = """
-    Puzzle 1: easy 6x6 No. 700, page 1, answer on page 6
-    Puzzle 2: easy 6x6 No. 0, page 1, answer on page 6
-    Puzzle 3: easy 6x6 No. 11, page 1, answer on page 6
-    Puzzle 4: easy 6x6 No. 12, page 1, answer on page 6
-    Puzzle 5: easy 6x6 No. 10, page 2, answer on page 6
-    Puzzle 6: medium 8x8 No. 2, page 3, answer on page 7
-    Puzzle 7: medium 8x8 No. 1, page 3, answer on page 7
-    Puzzle 8: hard 11x11 No. 40, page 4, answer on page 8
-    Puzzle 9: hard 11x11 No. 5, page 5, answer on page 8
-
-    """
-
-  pages = page_pictures_of(plan_text)
-  with_tool(() => {
-    write_plan(plan_text)
-    expect run_command("--book plan.txt --out book") == CommandResult { stdout: listing }
-    expect pages.size == 8 and read_page(9) is none
-    for index, page in pages { expect read_page(index + 1) == page }
-  })
-}
-
-test "favorites can fill a section, in any order and up to the largest seed" with scenarios {
-  set_time_limit(120s)
-  ending = each(
-    "from 1 with 9223372036854775807 1000000003 64",
-    "from 500 with 64 1000000003 9223372036854775807",
-  )
-
-  listing = """
-    Puzzle 1: medium 7x7 No. 9223372036854775807, page 1, answer on page 3
-    Puzzle 2: medium 7x7 No. 1000000003, page 1, answer on page 3
-    Puzzle 3: medium 7x7 No. 64, page 1, answer on page 3
-    Puzzle 4: medium 7x7 No. 1, page 2, answer on page 4
-    Puzzle 5: medium 7x7 No. 2, page 2, answer on page 4
-
-    """
-
-  with_tool(() => {
-    write_plan("3 medium 7x7 {ending}\n2 medium 7x7 from 1\n")
-    expect run_command("--book plan.txt") == CommandResult { stdout: listing }
-  })
-}
-
-test "a book warns of a repeated answer, and stays as it is" with scenarios {
-  set_time_limit(120s)
-  across_sections = """
-    Puzzle 1: easy 6x6 No. 2, page 1, answer on page 3
-    Puzzle 2: easy 6x6 No. 1, page 1, answer on page 3
-    Puzzle 3: medium 6x6 No. 1, page 2, answer on page 4
-    Puzzle 4: medium 6x6 No. 2, page 2, answer on page 4
-
-    """
-
-  among_favorites = """
-    Puzzle 1: hard 5x5 No. 1, page 1, answer on page 2
-    Puzzle 2: hard 5x5 No. 41, page 1, answer on page 2
-    Puzzle 3: hard 5x5 No. 48, page 1, answer on page 2
-
-    """
-
-  (plan_text, stdout, later, earlier) = each(
-    ("2 easy 6x6 from 1\n2 medium 6x6 from 1\n", across_sections, 4, 1),
-    ("3 hard 5x5 from 1 with 41 48\n", among_favorites, 3, 2),
-  )
-
-  stderr = "tanks: Puzzle {later} has the same answer as Puzzle {earlier}\n"
-  with_tool(() => {
-    write_plan(plan_text)
-    expect run_command("--book plan.txt") == CommandResult { stdout, stderr }
-    expect run_command("--book plan.txt --out book") == CommandResult { stdout, stderr }
-    for index, page in page_pictures_of(plan_text) { expect read_page(index + 1) == page }
   })
 }
 
@@ -310,61 +134,6 @@ test "a comment can't hide a section behind a carriage return" with scenarios {
     write_plan("2 easy 5x5 from 1\n# Next\r2 easy 6x6 from 1\n")
     expect run_command("--book plan.txt --out book") == CommandResult { exit_code: 2, stderr }
     expect not has_folder()
-  })
-}
-
-test "carriage returns that hide nothing are read as spaces" with scenarios {
-  listing = """
-    Puzzle 1: easy 5x5 No. 1, page 1, answer on page 2
-    Puzzle 2: easy 5x5 No. 2, page 1, answer on page 2
-
-    """
-
-  with_tool(() => {
-    write_plan("\r# A book\r \t\r\n2 easy 5x5 \r from 1\r\n# The end\r")
-    expect run_command("--book plan.txt") == CommandResult { stdout: listing }
-  })
-}
-
-test "a book is saved beside other files, and a second one is refused" with scenarios {
-  set_time_limit(120s)
-  plan_text = "13 easy 10x10 from 0\n5 medium 11x11 from 999999999\n1 easy 30x30 from 7\n"
-  listing = """
-    Puzzle 1: easy 10x10 No. 11, page 1, answer on page 11
-    Puzzle 2: easy 10x10 No. 3, page 1, answer on page 11
-    Puzzle 3: easy 10x10 No. 12, page 1, answer on page 11
-    Puzzle 4: easy 10x10 No. 10, page 1, answer on page 11
-    Puzzle 5: easy 10x10 No. 6, page 2, answer on page 11
-    Puzzle 6: easy 10x10 No. 2, page 2, answer on page 11
-    Puzzle 7: easy 10x10 No. 1, page 2, answer on page 11
-    Puzzle 8: easy 10x10 No. 8, page 2, answer on page 11
-    Puzzle 9: easy 10x10 No. 4, page 3, answer on page 11
-    Puzzle 10: easy 10x10 No. 5, page 3, answer on page 11
-    Puzzle 11: easy 10x10 No. 7, page 3, answer on page 11
-    Puzzle 12: easy 10x10 No. 0, page 3, answer on page 11
-    Puzzle 13: easy 10x10 No. 9, page 4, answer on page 12
-    Puzzle 14: medium 11x11 No. 1000000003, page 5, answer on page 13
-    Puzzle 15: medium 11x11 No. 1000000001, page 6, answer on page 13
-    Puzzle 16: medium 11x11 No. 999999999, page 7, answer on page 13
-    Puzzle 17: medium 11x11 No. 1000000000, page 8, answer on page 13
-    Puzzle 18: medium 11x11 No. 1000000002, page 9, answer on page 14
-    Puzzle 19: easy 30x30 No. 7, page 10, answer on page 15
-
-    """
-
-  pages = page_pictures_of(plan_text)
-  with_tool(() => {
-    write_plan(plan_text)
-    write_file("book/cover.txt", "Tanks, volume 1\n")
-    expect run_command("--book plan.txt --out book") == CommandResult { stdout: listing }
-    expect run_command("--book plan.txt --out book") == CommandResult {
-      exit_code: 1,
-      stderr: "tanks: the folder already holds page-001.svg, and two books mustn't mix\n",
-    }
-
-    expect pages.size == 15 and read_page(0) is none and read_page(16) is none
-    for index, page in pages { expect read_page(index + 1) == page }
-    expect read_file("book/cover.txt") == "Tanks, volume 1\n"
   })
 }
 
