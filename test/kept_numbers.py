@@ -1,8 +1,8 @@
 #!/usr/bin/env python3
 """Checks that No. 4 keeps its tanks, totals, steps and answer, at every size and grade."""
 import hashlib
-import os
-import subprocess
+
+import program
 
 # For each size, how the SHA-256 of the output begins, from easy to hard. Editors keep puzzles by
 # their numbers, so if one of these differs, mend the program and not the table.
@@ -38,6 +38,6 @@ DIGESTS = {
 for size, digests in DIGESTS.items():
     for grade, digest in zip(["easy", "medium", "hard"], digests):
         options = f"--size {size} --grade {grade} --seed 4 --answers --explain"
-        printed = subprocess.check_output([os.environ["PROGRAM"], *options.split()])
+        printed = program.run(options).stdout.encode()
         if not hashlib.sha256(printed).hexdigest().startswith(digest):
             raise SystemExit(f"{options}: this isn't the puzzle that the number made before")

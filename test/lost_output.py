@@ -1,7 +1,8 @@
 #!/usr/bin/env python3
 """Checks the exit code and the message when output is lost, for each thing that can be printed."""
 import os
-import subprocess
+
+import program
 
 COMMANDS = ["--seed 1", "--seed 1 --answers --explain", "--seed 1 --out book", "--help", "-h",
             "--book plan.txt"]
@@ -26,8 +27,7 @@ for options in COMMANDS:
         (closed_pipe, (141, "")),
     ]:
         with make_output() as output:
-            ended = subprocess.run([os.environ["PROGRAM"], *options.split()],
-                                   stdout=output, stderr=subprocess.PIPE, text=True)
+            ended = program.run(options, stdout=output, check=False)
         found = (ended.returncode, ended.stderr)
         if found != expected:
             raise SystemExit(f"{options}, to a {make_output.__name__}: {found}, not {expected}")

@@ -3,10 +3,10 @@
 import functools
 import itertools
 import os
-import subprocess
 import xml.etree.ElementTree as xml
 from collections import namedtuple
 
+import program
 import reader
 from svg_reader import HIDDEN_RULE, RULES, read_group, read_page, surfaces
 
@@ -28,14 +28,9 @@ OWN_STEP = {"easy": "[width]", "medium": "[depth]", "hard": "[combination]"}
 Single = namedtuple("Single", "own_steps all_steps seed question key")
 
 
-def run(options):
-    return subprocess.run([os.environ["PROGRAM"], *options.split()],
-                          capture_output=True, text=True, check=True)
-
-
 @functools.cache
 def make_alone(grade, size, seed):
-    ended = run(f"--size {size} --grade {grade} --seed {seed} --explain --out alone")
+    ended = program.run(f"--size {size} --grade {grade} --seed {seed} --explain --out alone")
     assert not ended.stderr, ended.stderr
     stem = f"alone/{grade}-{size}x{size}-{seed}"
     with open(f"{stem}-steps.txt") as file:
@@ -153,7 +148,7 @@ def check_book(plan, folder):
         for count, grade, size, first, *named in plan:
             ending = ["with", *named] if named else []
             print(count, grade, f"{size}x{size}", "from", first, *ending, file=file)
-    ended = run(f"--book plan.txt --out {folder}")
+    ended = program.run(f"--book plan.txt --out {folder}")
 
     puzzles = dict(enumerate(((grade, size, single) for (_, grade, size, *_), section
                               in zip(plan, choose(plan)) for single in section), 1))

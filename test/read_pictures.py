@@ -1,8 +1,6 @@
 #!/usr/bin/env python3
 """Runs the built program, and checks the rules against nothing but what its pictures show."""
-import os
-import subprocess
-
+import program
 import reader
 from svg_reader import HIDDEN_RULE, RULES, read_page, surfaces
 
@@ -22,8 +20,7 @@ def check(stem, size, grade, seed):
 
 for size, count in [(5, 20), (6, 10), (8, 40), (9, 10), (15, 3), (30, 2)]:
     for grade in reader.GRADES:
-        options = f"--size {size} --grade {grade} --seed 1 --count {count} --out book"
-        subprocess.run([os.environ["PROGRAM"], *options.split()], check=True, capture_output=True)
+        program.run(f"--size {size} --grade {grade} --seed 1 --count {count} --out book")
         for seed in range(1, count + 1):
             stem = f"book/{grade}-{size}x{size}-{seed}"
             try:

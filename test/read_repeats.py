@@ -1,8 +1,8 @@
 #!/usr/bin/env python3
 """Works out a large batch's warnings from the text that it prints, by comparing every pair."""
-import os
-import subprocess
 from collections import namedtuple
+
+import program
 
 # Hard puzzles of 5 x 5 repeat the most: about one in four of these does.
 COUNT = 1500
@@ -34,8 +34,7 @@ def warning_for(puzzle, earlier_puzzles):
 
 
 options = f"--size 5 --grade hard --seed 1 --count {COUNT} --answers"
-ended = subprocess.run([os.environ["PROGRAM"], *options.split()],
-                       capture_output=True, text=True, check=True)
+ended = program.run(options)
 puzzles = list(read_puzzles(ended.stdout))
 assert [puzzle.number for puzzle in puzzles] == list(range(1, COUNT + 1)), "a puzzle is missing"
 

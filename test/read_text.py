@@ -1,9 +1,8 @@
 #!/usr/bin/env python3
 """Runs the built program, and checks the rules against nothing but the text that it prints."""
-import os
 import re
-import subprocess
 
+import program
 import reader
 
 STEP = re.compile(r"(\d+)\. \[(\w+)\] (Row|Column) (\d+) ([^.]+)\."
@@ -107,7 +106,7 @@ def check(printed, size, grade, seed):
 
 def print_puzzles(size, grade, count):
     options = f"--size {size} --grade {grade} --seed 1 --count {count} --answers --explain"
-    printed = subprocess.check_output([os.environ["PROGRAM"], *options.split()], text=True)
+    printed = program.run(options).stdout
     before, *puzzles = re.split(r"(?=No\. )", printed)
     assert not before and len(puzzles) == count
     return puzzles

@@ -8,17 +8,15 @@ import subprocess
 import time
 from concurrent.futures import ThreadPoolExecutor
 
+import program
+
 pathlib.Path("slow.txt").write_text("12 hard 30x30 from 1\n")
 pathlib.Path("short.txt").write_text("8 easy 6x6 from 1\n")
 pathlib.Path("long.txt").write_text("16 easy 11x11 from 101\n")
 
 
-def command(plan, folder):
-    return [os.environ["PROGRAM"], "--book", plan, "--out", folder]
-
-
 def save(plan, folder):
-    subprocess.run(command(plan, folder), stdout=subprocess.DEVNULL, check=True, timeout=60)
+    program.run(f"--book {plan} --out {folder}", timeout=60)
 
 
 def contents(folder):
@@ -42,7 +40,7 @@ def copy_in(plan, folder):
 
 def run_slow_book(folder, meanwhile):
     """Returns how the run ended, and what `meanwhile` returned."""
-    with subprocess.Popen(command("slow.txt", folder),
+    with subprocess.Popen(program.command(f"--book slow.txt --out {folder}"),
                           stdout=subprocess.PIPE, stderr=subprocess.PIPE, text=True) as slow:
         try:
             while not os.path.exists(folder) and slow.poll() is None:
