@@ -3,12 +3,10 @@
 import functools
 import itertools
 import os
-import xml.etree.ElementTree as xml
 from collections import namedtuple
 
 import program
-import reader
-from svg_reader import HIDDEN_RULE, RULES, read_group, read_page, surfaces
+from svg_reader import check_drops, printed_rules, read_drawing, read_page
 
 # Every size is here. Hard 5 x 5 repeats the most, and the sections overlap on purpose.
 PLAN = [(90, "hard", 5, 1), (24, "hard", 5, 80), (5, "hard", 5, 3794), (25, "medium", 8, 80),
@@ -27,6 +25,9 @@ OWN_STEP = {"easy": "[width]", "medium": "[depth]", "hard": "[combination]"}
 
 Single = namedtuple("Single", "own_steps all_steps seed question key")
 
+# `unit` is the side of a square, in a puzzle or a key of this size.
+Scale = namedtuple("Scale", "size is_key unit")
+
 
 @functools.cache
 def make_alone(grade, size, seed):
@@ -35,7 +36,7 @@ def make_alone(grade, size, seed):
     stem = f"alone/{grade}-{size}x{size}-{seed}"
     with open(f"{stem}-steps.txt") as file:
         steps = [line.split()[1] for line in file if line[0].isdigit()]
-    boards = (read_page(f"{stem}{ending}.svg").board for ending in ("", "-answer"))
+    boards = (read_drawing(read_page(f"{stem}{ending}.svg")).board for ending in ("", "-answer"))
     return Single(steps.count(OWN_STEP[grade]), len(steps), seed, *boards)
 
 
@@ -62,8 +63,8 @@ def choose(plan):
 
 
 def warnings_for(keys):
-    """Compares each answer with every one before it."""
-    warnings = ""
+    """Compares each answer with every one before it. Also returns the kinds of likeness it met."""
+    warnings, likenesses = "", set()
     for at, key in enumerate(keys):
         earlier = [(other.size, set(other.water)) for other in keys[:at]]
         answer = key.size, set(key.water)
@@ -73,7 +74,7 @@ def warnings_for(keys):
             likenesses.add("once before" if earlier.count(answer) == 1 else "more than once")
         elif (key.size, {(r, key.size - 1 - c) for r, c in key.water}) in earlier:
             likenesses.add("mirrored")
-    return warnings
+    return warnings, likenesses
 
 
 def paginate(plan, small, large):
@@ -115,35 +116,35 @@ def check_spacing(root, drawn):
 
 
 def check_page(folder, page, numbers, puzzles, key_page, is_key):
-    root = xml.parse(f"{folder}/page-{page:03}.svg").getroot()
+    """Returns the scales of its grids."""
+    root = read_page(f"{folder}/page-{page:03}.svg")
     groups = [group for group in root if group.get("id", "").startswith("puzzle-")]
     assert len(groups) == len(numbers), "the page has the wrong number of grids"
     grade, size, _ = puzzles[numbers[0]]
-    drawn = [read_group(group, f"-{number}") for group, number in zip(groups, numbers)]
+    drawn = [read_drawing(group, f"-{number}") for group, number in zip(groups, numbers)]
     for number, shown in zip(numbers, drawn):
         single = puzzles[number][2]
         assert shown.board == (single.key if is_key else single.question), "a grid is wrong"
-        assert shown.ripples == surfaces(shown.board), "the ripples aren't at the water's level"
         labels = ([f"Answer to Puzzle {number}"] if is_key
                   else [f"Puzzle {number}", f"Answer on page {key_page[number]}"])
         assert shown.words[:len(labels)] == labels, "a label is wrong"
         assert len(shown.words) == len(labels) + len(shown.board.totals), "a grid has other words"
-        assert shown.unit == units.setdefault((size, is_key), shown.unit), "a grid is resized"
         assert is_key or shown.unit >= 22, "the squares are under 5.5 mm"
     check_spacing(root, drawn)
 
     # These are all the other words, so none is a seed.
     others = [part for part in root if part not in groups]
     words = [text for part in others for text in part.itertext() if text.strip()]
-    rules = [] if is_key else [RULES if grade == "easy" else RULES + HIDDEN_RULE]
+    rules = [] if is_key else [printed_rules(grade)]
     assert " ".join(words) == " ".join([
         f"Fill the Crooked Tanks: page {page}", "Fill the Crooked Tanks",
         f"{'Answers' if is_key else 'Puzzles'} · {size} × {size}", grade, *rules, f"Page {page}"])
-    drops = [drop.get("fill") != "none" for part in others for drop in part.iterfind("{*}path")]
-    assert drops == [at <= reader.GRADES.index(grade) for at in range(3)], "the drops are wrong"
+    check_drops(others, grade)
+    return {Scale(size, is_key, shown.unit) for shown in drawn}
 
 
 def check_book(plan, folder):
+    """Returns the kinds of likeness between its answers, and the scales of its grids."""
     with open("plan.txt", "w") as file:
         for count, grade, size, first, *named in plan:
             ending = ["with", *named] if named else []
@@ -160,19 +161,28 @@ def check_book(plan, folder):
         f"Puzzle {number}: {grade} {size}x{size} No. {single.seed}, page {own_page[number]},"
         f" answer on page {key_page[number]}\n"
         for number, (grade, size, single) in puzzles.items())
-    warnings = warnings_for([single.key for _, _, single in puzzles.values()])
+    warnings, likenesses = warnings_for([single.key for _, _, single in puzzles.values()])
     assert ended.stderr == warnings, f"{folder}: it warned {ended.stderr!r}, not {warnings!r}"
     names = [f"page-{at + 1:03}.svg" for at in range(len(front + back))]
     assert sorted(os.listdir(folder)) == names
 
+    scales = set()
     for page, numbers in enumerate(front + back, 1):
         try:
-            check_page(folder, page, numbers, puzzles, key_page, is_key=page > len(front))
+            is_key = page > len(front)
+            scales |= check_page(folder, page, numbers, puzzles, key_page, is_key)
         except AssertionError as error:
             raise SystemExit(f"{folder}, page {page}: {error!r}")
+    return likenesses, scales
 
 
-units, likenesses = {}, set()
-check_book(PLAN, "book")
-check_book(PLAN_WITH_FAVORITES, "book-with-favorites")
-assert likenesses == {"once before", "more than once", "mirrored"}, f"only tried {likenesses}"
+def check_both_books():
+    likenesses, scales = check_book(PLAN, "book")
+    more_likenesses, more_scales = check_book(PLAN_WITH_FAVORITES, "book-with-favorites")
+    tried = likenesses | more_likenesses
+    assert tried == {"once before", "more than once", "mirrored"}, f"only tried {tried}"
+    for one, other in itertools.combinations(scales | more_scales, 2):
+        assert (one.size, one.is_key) != (other.size, other.is_key), f"{one} is resized: {other}"
+
+
+check_both_books()

@@ -2,20 +2,24 @@
 """Runs the built program, and checks the rules against nothing but what its pictures show."""
 import program
 import reader
-from svg_reader import HIDDEN_RULE, RULES, read_page, surfaces
+from svg_reader import check_drops, printed_rules, read_drawing, read_page
+
+
+def read_sheet(path, heading, grade):
+    """Checks what's around the board, and returns the board."""
+    page = read_page(path)
+    drawing = read_drawing(page)
+    assert heading in drawing.words and grade in drawing.words, "a heading is wrong"
+    assert " ".join(drawing.words).endswith(printed_rules(grade)), "the printed rules are wrong"
+    check_drops(page, grade)
+    return drawing.board
 
 
 def check(stem, size, grade, seed):
-    question, key = read_page(f"{stem}.svg"), read_page(f"{stem}-answer.svg")
-    reader.check_rules(question.board, key.board, size, grade)
     name = f"No. {seed} · {size} × {size}"
-    rules = RULES if grade == "easy" else RULES + HIDDEN_RULE
-    drops = [index <= reader.GRADES.index(grade) for index in range(3)]
-    for page, heading in [(question, name), (key, f"Answer to {name}")]:
-        assert heading in page.words and grade in page.words, "a heading is wrong"
-        assert page.drops == drops, "the drops show another grade"
-        assert " ".join(page.words).endswith(rules), "the printed rules are wrong"
-        assert page.ripples == surfaces(page.board), "the ripples aren't at the water's level"
+    question = read_sheet(f"{stem}.svg", name, grade)
+    key = read_sheet(f"{stem}-answer.svg", f"Answer to {name}", grade)
+    reader.check_rules(question, key, size, grade)
 
 
 for size, count in [(5, 20), (6, 10), (8, 40), (9, 10), (15, 3), (30, 2)]:

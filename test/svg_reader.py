@@ -1,4 +1,4 @@
-"""Reads what the program's SVG shows: a page with one puzzle, or one board of a book's page."""
+"""Reads what the program's SVG shows: a page with one puzzle, or a page of a book."""
 import re
 import xml.etree.ElementTree as xml
 from collections import namedtuple
@@ -14,8 +14,19 @@ RULES = (
 HIDDEN_RULE = " A row or column with no number may have any total."
 STROKE = re.compile(r"M(\d+) (\d+)([hv])(\d+)")
 
-# `ripples` has the squares that show a surface, and `drops` says which of the grade's are filled.
-Page = namedtuple("Page", "board words ripples drops left top unit")
+# One board as it's drawn, with the words of its group, its corner and the side of a square.
+Drawing = namedtuple("Drawing", "board words left top unit")
+
+
+def printed_rules(grade):
+    return RULES if grade == "easy" else RULES + HIDDEN_RULE
+
+
+def check_drops(parts, grade):
+    """These parts of a page show the grade as one to three filled drops."""
+    filled = [drop.get("fill") != "none" for part in parts for drop in part.iterfind("{*}path")]
+    expected = [index <= reader.GRADES.index(grade) for index in range(3)]
+    assert filled == expected, "the drops show another grade"
 
 
 def check_lines(group, parts, size, left, top, unit):
@@ -35,11 +46,22 @@ def check_lines(group, parts, size, left, top, unit):
         assert layers.index(parts["water"]) < first_line, "the water covers the lines"
 
 
+def check_ripples(group, board, place):
+    """The ripples are on the highest wet squares of each tank."""
+    outlines = " ".join(path.get("d") for path in group.iterfind("{*}path"))
+    ripples = {place(x, y) for x, y in re.findall(r"M(\d+) (\d+)q", outlines)}
+    pools = [tank & board.water for tank in board.tanks]
+    surfaces = {square for pool in pools for square in pool if square[0] == min(pool)[0]}
+    assert ripples == surfaces, "the ripples aren't at the water's level"
+
+
 def read_page(path):
-    return read_group(xml.parse(path).getroot())
+    """Returns the page's outermost element."""
+    return xml.parse(path).getroot()
 
 
-def read_group(group, id_suffix=""):
+def read_drawing(group, id_suffix=""):
+    """Takes a page with one puzzle, or one puzzle's group from a page of a book."""
     parts = {element.get("id", "").removesuffix(id_suffix): element for element in group.iter()}
     strokes = STROKE.findall(parts["walls"].get("d"))
     unit = int(strokes[0][3])
@@ -62,14 +84,6 @@ def read_group(group, id_suffix=""):
 
     water = {place(pool.get("x"), pool.get("y")) for pool in parts.get("water", [])}
     words = [text.text for text in group.iterfind(".//{*}text")]
-    outlines = " ".join(path.get("d") for path in group.iterfind("{*}path"))
-    ripples = {place(x, y) for x, y in re.findall(r"M(\d+) (\d+)q", outlines)}
-    drops = [drop.get("fill") != "none" for drop in group.iterfind("{*}g/{*}path")]
     board = reader.Board(size, reader.find_tanks(size, walls), totals, water)
-    return Page(board, words, ripples, drops, left, top, unit)
-
-
-def surfaces(board):
-    """Returns the highest wet squares of each tank."""
-    pools = [tank & board.water for tank in board.tanks]
-    return {square for pool in pools for square in pool if square[0] == min(pool)[0]}
+    check_ripples(group, board, place)
+    return Drawing(board, words, left, top, unit)
