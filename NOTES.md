@@ -34,8 +34,8 @@
 12. Each puzzle of a book appears once, and its own key is on the page that it names.
 13. A book has each favorite in the section that names it.
 14. The same plan always makes the same book, with the same pages and list, in later versions too.
-15. No page of a book shows a puzzle's seed. Nothing on it overlaps or comes within 10 mm of the
-    paper's edge, and squares to be shaded are at least 5.5 mm wide.
+15. No page of a book shows a puzzle's number, only its place in the book. Nothing on it overlaps or
+    comes within 10 mm of the paper's edge, and squares to be shaded are at least 5.5 mm wide.
 16. A run that's stopped never leaves a puzzle without its key.
 17. Two books never mix in a folder, even if it's replaced while one is being made. README.md gives
     the limit, at the moment of saving.
@@ -47,7 +47,6 @@
 - Saving a batch replaces files with the same names, makes the folder if it's missing, and prints
   each file's name. It leaves other files alone, including the steps from an earlier run.
 - A run that's killed while it saves may leave a hidden file whose name ends in `.saving~`.
-- A batch's warnings don't change its exit code.
 - The exit code is 2 for a wrong option or plan, 1 if something can't be read, saved or printed, and
   141 if the output's reader goes away.
 - Puzzles and pages that were saved before a failure stay. A book's pages are saved from the last to
