@@ -63,7 +63,7 @@ fn pages_in(folder: Str) -> List<Text> {
 test "whenever a folder is replaced, each folder ends up with one whole book or none"
     with scenarios {
   set_time_limit(120s)
-  first_plan = "1 easy 6x6 from 2\n1 medium 6x6 from 2"  // These have the same answer.
+  first_plan = "1 easy 6x6 from 2\n1 medium 6x6 from 2"  // These have the same water.
   second_plan = each("1 easy 5x5 from 3", "1 easy 5x5 from 3\n".repeat(3))
   (program, operation) = (each("rm", "mv"), each(1..=90))
   (first_book, second_book) = (page_pictures_of(first_plan), page_pictures_of(second_plan))

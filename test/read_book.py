@@ -63,15 +63,15 @@ def choose(plan):
 
 
 def warnings_for(keys):
-    """Compares each answer with every one before it. Also returns the kinds of likeness it met."""
+    """Compares each key's water with all those before it. Also returns the likenesses it met."""
     warnings, likenesses = "", set()
     for at, key in enumerate(keys):
         earlier = [(other.size, set(other.water)) for other in keys[:at]]
-        answer = key.size, set(key.water)
-        if answer in earlier:
-            first = earlier.index(answer) + 1
+        water = key.size, set(key.water)
+        if water in earlier:
+            first = earlier.index(water) + 1
             warnings += f"tanks: Puzzle {at + 1} has the same answer as Puzzle {first}\n"
-            likenesses.add("once before" if earlier.count(answer) == 1 else "more than once")
+            likenesses.add("once before" if earlier.count(water) == 1 else "more than once")
         elif (key.size, {(r, key.size - 1 - c) for r, c in key.water}) in earlier:
             likenesses.add("mirrored")
     return warnings, likenesses

@@ -7,13 +7,13 @@ import program
 # Hard puzzles of 5 x 5 repeat the most: about one in four of these does.
 COUNT = 1500
 
-# `question` has the walls and the totals. `answer` has the walls and the water, and no totals.
-Printed = namedtuple("Printed", "number question answer mirrored_answer")
+# `question` has the walls and the totals. The other two leave out the totals.
+Printed = namedtuple("Printed", "number question tanks_and_water mirror_image")
 
 LIKENESSES = {
     "is the same puzzle as": lambda a, b: a.question == b.question,
-    "has the same tanks and answer as": lambda a, b: a.answer == b.answer,
-    "is a mirror image of": lambda a, b: a.mirrored_answer == b.answer,
+    "has the same tanks and answer as": lambda a, b: a.tanks_and_water == b.tanks_and_water,
+    "is a mirror image of": lambda a, b: a.mirror_image == b.tanks_and_water,
 }
 
 
@@ -21,8 +21,8 @@ def read_puzzles(text):
     parts = text.split("\n\n")
     for heading, question, key in zip(parts[0::3], parts[1::3], parts[2::3]):
         number = int(heading.removeprefix("No. ").split(",")[0])
-        answer = [line[3:] for line in key.split("\n")[1:]]
-        yield Printed(number, question, answer, [line[::-1] for line in answer])
+        lines = [line[3:] for line in key.split("\n")[1:]]
+        yield Printed(number, question, lines, [line[::-1] for line in lines])
 
 
 def warning_for(puzzle, earlier_puzzles):
