@@ -69,8 +69,6 @@ proof fn taking_keeps_the_rules(
     and is_from_plan(next, sections)
   claim keeps_the_rules(after, sections)
 
-  prove every pick in before { after.has(pick) }
-  prove has_every_favorite(after, sections)
   prove skips_only_repeats(after, sections)
 }
 
